@@ -1,0 +1,2 @@
+# digital
+Draws segments and circles as exact chains of grid cells, and finds the straight runs in a chain.
