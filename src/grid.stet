@@ -1,0 +1,34 @@
+// Cells, and the steps between them.
+
+pub const min_coordinate = -(1 << 31)
+pub const max_coordinate = (1 << 31) - 1
+const max_difference = max_coordinate - min_coordinate
+
+// Coordinates have 32 bits, so that the products in a line's equation are exact in an i128.
+pub type Coordinate = Int where min_coordinate <= it <= max_coordinate
+pub type Difference = Int where -max_difference <= it <= max_difference
+
+// The unit square whose center is the point (x, y).
+pub data Cell { x: Coordinate, y: Coordinate }
+
+// The way from one cell to another.
+pub data Offset { dx: Difference, dy: Difference }
+
+// How many neighbors a cell has. With `four`, a step crosses one of the cell's sides. With `eight`,
+// it may also be diagonal.
+pub type Connectivity = four | eight
+
+pub fn Cell.new(x: Coordinate, y: Coordinate) -> Cell { Cell { x, y } }
+
+pub fn Cell.offset_to(self, other: Cell) -> Offset { Offset { dx: other.x - @x, dy: other.y - @y } }
+
+// Returns the fewest steps that cover an offset.
+pub fn Connectivity.length(self, offset: Offset) -> Int {
+  match self {
+    :four => offset.dx.abs() + offset.dy.abs()
+    :eight => max(offset.dx.abs(), offset.dy.abs())
+  }
+}
+
+// Returns the fewest steps between two cells, which is 1 for neighbors.
+pub fn Connectivity.distance(self, from: Cell, to: Cell) -> Int { @length(from.offset_to(to)) }

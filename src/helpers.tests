@@ -1,0 +1,31 @@
+// What several modules' tests share.
+
+import ./grid { Cell, Connectivity, max_coordinate, min_coordinate }
+
+pub const lowest = Cell(min_coordinate, min_coordinate)
+pub const highest = Cell(max_coordinate, max_coordinate)
+
+pub fn cells_at(points: [(Int, Int)]) -> List<Cell> { points.map(((x, y)) => Cell(x, y)) }
+
+// Returns every cell that's at most `reach` from the origin in both x and y.
+pub fn square(reach: Int) -> List<Cell> {
+  var cells = List<Cell>()
+  for y in -reach..=reach {
+    for x in -reach..=reach { cells.push(Cell(x, y)) }
+  }
+
+  cells
+}
+
+pub fn are_neighbors(a: Cell, b: Cell, connectivity: Connectivity) -> Bool {
+  squared = i128(a.x - b.x) * (a.x - b.x) + i128(a.y - b.y) * (a.y - b.y)
+  squared == 1 or (squared == 2 and connectivity == :eight)
+}
+
+pub fn has_no_gap(cells: [Cell], connectivity: Connectivity) -> Bool {
+  for i in 1..cells.size {
+    if not are_neighbors(cells[i - 1], cells[i], connectivity) { return false }
+  }
+
+  true
+}
