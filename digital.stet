@@ -2,6 +2,7 @@
 
 pub module
 
+import ./src/clip
 import ./src/grid
 import ./src/segment
 
@@ -11,6 +12,7 @@ pub type Coordinate = grid.Coordinate
 pub type Cell = grid.Cell
 pub type Offset = grid.Offset
 pub type Connectivity = grid.Connectivity
+pub type Rect = clip.Rect
 
 pub type Segment = segment.Segment
 pub type SegmentCells = segment.SegmentCells

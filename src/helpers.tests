@@ -1,5 +1,6 @@
 // What several modules' tests share.
 
+import ./clip { Rect }
 import ./grid { Cell, Connectivity, max_coordinate, min_coordinate }
 
 pub const lowest = Cell(min_coordinate, min_coordinate)
@@ -28,4 +29,13 @@ pub fn has_no_gap(cells: [Cell], connectivity: Connectivity) -> Bool {
   }
 
   true
+}
+
+// A coordinate of a grid that's small enough for generated shapes to overlap.
+pub type Near = Int where -12 <= it <= 12
+
+pub fn only_inside(cells: [Cell], rect: Rect) -> List<Cell> {
+  cells.filter(
+    c => c.x >= rect.min.x and c.x <= rect.max.x and c.y >= rect.min.y and c.y <= rect.max.y
+  )
 }

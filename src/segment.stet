@@ -1,5 +1,6 @@
 // The cells of a straight segment.
 
+import ./clip { Rect, Span, visible_span }
 import ./grid { Cell, Connectivity, Coordinate, Difference }
 
 pub data Segment { from: Cell, to: Cell, connectivity: Connectivity }
@@ -21,8 +22,17 @@ pub fn Segment.cell(self, index: Int) -> Cell {
 }
 
 // Yields the cells in order, from `from` to `to`.
-pub fn Segment.cells(self) -> SegmentCells {
-  SegmentCells { x: @x_ramp(0), y: @y_ramp(0), left: @size() }
+pub fn Segment.cells(self) -> SegmentCells { @cells_of(Span { start: 0, end: @size() }) }
+
+// Yields those of `cells()` that are in the rectangle. The others take almost no time.
+pub fn Segment.cells_in(self, rect: Rect) -> SegmentCells {
+  @cells_of(visible_span(rect, @from.offset_to(@to), @size(), i => @cell(i)))
+}
+
+fn Segment.cells_of(self, span: Span) -> SegmentCells {
+  // An empty span may start past the last cell, where a ramp could be off the grid.
+  start = if span.start < span.end { span.start } else { 0 }
+  SegmentCells { x: @x_ramp(start), y: @y_ramp(start), left: span.end - span.start }
 }
 
 pub type SegmentCells { x: Ramp, y: Ramp, left: Size }

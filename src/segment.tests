@@ -1,4 +1,4 @@
-import ./helpers { are_neighbors, cells_at, has_no_gap, highest, lowest, square }
+import ./helpers { Near, are_neighbors, cells_at, has_no_gap, highest, lowest, only_inside, square }
 
 test "a segment with diagonal steps" {
   cells = Segment(Cell(0, 0), Cell(5, 2)).cells().list()
@@ -63,4 +63,37 @@ test "a segment can cross the whole grid" {
   segment = Segment(lowest, Cell(highest.x, highest.y - 1), each(Connectivity.all))
   for index in [0, 1, segment.size() / 2, segment.size() - 1] { check_cell(segment, index) }
   expect segment.cell(segment.size() - 1) == segment.to
+}
+
+test "clipping keeps just the cells that are inside, for every small rectangle" {
+  connectivity = each(Connectivity.all)
+  for to in square(3) {
+    segment = Segment(Cell(-to.x, 1 - to.y), to, connectivity)
+    cells = segment.cells().list()
+    for min in square(2) {
+      for max in square(2) {
+        expect segment.cells_in(Rect(min, max)).list() == only_inside(cells, Rect(min, max))
+      }
+    }
+  }
+}
+
+test "a window on a long segment shows its own cells" (segment: Segment, pick: Size, reach: Near) {
+  index = pick % segment.size()
+  middle = segment.cell(index)
+  window = Rect(
+    Cell((middle.x - reach).clamp(lowest.x, highest.x), max(middle.y - 5, lowest.y)),
+    Cell(min(middle.x + 3, highest.x), min(middle.y + 7, highest.y)),
+  )
+
+  first = max(index - 30, 0)
+  nearby = List.filled_by(min(index + 30, segment.size()) - first, i => segment.cell(first + i))
+  expect segment.cells_in(window).list() == only_inside(nearby, window)
+}
+
+test "clipping works at the edge of the grid" {
+  segment = Segment(lowest, highest)
+  expect segment.cells_in(Rect(highest, highest)).list() == [highest]
+  expect segment.cells_in(Rect(lowest, lowest)).list() == [lowest]
+  expect Segment(lowest, Cell(0, highest.y)).cells_in(Rect(highest, highest)).count() == 0
 }
