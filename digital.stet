@@ -2,6 +2,7 @@
 
 pub module
 
+import ./src/circle
 import ./src/clip
 import ./src/grid
 import ./src/segment
@@ -16,3 +17,8 @@ pub type Rect = clip.Rect
 
 pub type Segment = segment.Segment
 pub type SegmentCells = segment.SegmentCells
+
+pub type Radius = circle.Radius
+pub type Circle = circle.Circle
+pub type CircleCells = circle.CircleCells
+pub type CircleError = circle.CircleError
