@@ -2,10 +2,12 @@
 
 pub module
 
+import ./src/band
 import ./src/circle
 import ./src/clip
 import ./src/grid
 import ./src/segment
+import ./src/tracker
 
 pub type Difference = grid.Difference
 
@@ -22,3 +24,6 @@ pub type Radius = circle.Radius
 pub type Circle = circle.Circle
 pub type CircleCells = circle.CircleCells
 pub type CircleError = circle.CircleError
+
+pub type Band = band.Band
+pub type Tracker = tracker.Tracker
