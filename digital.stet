@@ -3,6 +3,7 @@
 pub module
 
 import ./src/band
+import ./src/chain
 import ./src/circle
 import ./src/clip
 import ./src/grid
@@ -27,3 +28,7 @@ pub type CircleError = circle.CircleError
 
 pub type Band = band.Band
 pub type Tracker = tracker.Tracker
+
+pub type Chain = chain.Chain
+pub type NotANeighbor = chain.NotANeighbor
+pub type Run = chain.Run

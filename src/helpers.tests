@@ -2,6 +2,7 @@
 
 import ./clip { Rect }
 import ./grid { Cell, Connectivity, max_coordinate, min_coordinate }
+import ./segment { Segment }
 
 pub const lowest = Cell(min_coordinate, min_coordinate)
 pub const highest = Cell(max_coordinate, max_coordinate)
@@ -38,4 +39,15 @@ pub fn only_inside(cells: [Cell], rect: Rect) -> List<Cell> {
   cells.filter(
     c => c.x >= rect.min.x and c.x <= rect.max.x and c.y >= rect.min.y and c.y <= rect.max.y
   )
+}
+
+// Returns the cells of the segments that join some points, one after another.
+pub fn polyline(points: [(Int, Int)], connectivity: Connectivity) -> List<Cell> {
+  vertices = cells_at(points)
+  var cells = copy vertices.first_items(1)
+  for i in 1..vertices.size {
+    cells.extend(Segment(vertices[i - 1], vertices[i], connectivity).cells().list()[1..])
+  }
+
+  cells
 }

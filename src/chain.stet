@@ -1,0 +1,69 @@
+// A chain of neighboring cells, such as a stroke or a shape's outline.
+
+part runs
+
+import ./band { Band }
+import ./grid { Cell, Connectivity, Offset }
+import ./tracker { Tracker }
+
+pub type Chain {
+  pub readonly cells: List<Cell>,
+  pub readonly connectivity: Connectivity,
+  // Whether the last cell leads back to the first.
+  pub readonly is_closed: Bool,
+}
+
+// The cell at this index isn't a neighbor of the one before it. At 0, that's a closed chain's last.
+pub data NotANeighbor { index: Size }
+
+pub NotANeighbor is Shown {
+  fn text(self) -> Text {
+    "cell {@index} of the chain isn't a neighbor of the cell before it"
+  }
+}
+
+// Returns a chain with two ends. It may cross itself or turn back.
+pub fn Chain.open(take cells: List<Cell>, connectivity: Connectivity = :eight) -> Chain
+    fails NotANeighbor {
+  check_steps(cells, connectivity)
+  Chain { cells, connectivity, is_closed: false }
+}
+
+// Returns a loop. If the first cell is given again at the end, that copy is dropped.
+pub fn Chain.closed(take cells: List<Cell>, connectivity: Connectivity = :eight) -> Chain
+    fails NotANeighbor {
+  if cells.size > 1 and cells[0] == cells[cells.size - 1] { _ = cells.pop() }
+  check_steps(cells, connectivity)
+  if cells.size > 1 and connectivity.distance(cells[cells.size - 1], cells[0]) != 1 {
+    fail NotANeighbor { index: 0 }
+  }
+
+  Chain { cells, connectivity, is_closed: true }
+}
+
+fn check_steps(cells: [Cell], connectivity: Connectivity) fails NotANeighbor {
+  for index in 1..cells.size {
+    if connectivity.distance(cells[index - 1], cells[index]) != 1 { fail NotANeighbor { index } }
+  }
+}
+
+pub fn Chain.size(self) -> Size { @cells.size }
+
+// Whether there's a cell at an index. A closed chain's indexes go round and round, in both
+// directions.
+pub fn Chain.has_index(self, index: Int) -> Bool {
+  0 <= index < @size() or (@is_closed and @size() > 0)
+}
+
+pub fn Chain.cell(self, index: Int) -> Cell {
+  require @has_index(index)
+
+  @cells[@wrapped(index)]
+}
+
+// Returns where in `cells` an index leads.
+fn Chain.wrapped(self, index: Int) -> Size {
+  require @has_index(index)
+
+  if 0 <= index < @size() { index } else { index.floor_mod(@size()) }
+}

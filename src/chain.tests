@@ -1,0 +1,23 @@
+import ./helpers { cells_at }
+
+test "a chain says where it's broken" {
+  expect Chain.open(cells_at([(0, 0), (1, 0), (3, 0)])) fails NotANeighbor { index: 2 }
+  expect Chain.open(cells_at([(0, 0), (0, 0)])) fails NotANeighbor { index: 1 }
+  expect Chain.open(cells_at([(0, 0), (1, 1)]), :four) fails NotANeighbor { index: 1 }
+  expect Chain.closed(cells_at([(0, 0), (1, 0), (2, 0)])) fails NotANeighbor { index: 0 }
+  expect Chain.closed(cells_at([(0, 0), (2, 0), (1, 0)])) fails NotANeighbor { index: 1 }
+}
+
+test "a closed chain may end with its first cell again" {
+  triangle = cells_at([(0, 0), (1, 0), (1, 1)])
+  expect Chain.closed(triangle + [Cell(0, 0)]).cells == triangle
+  expect Chain.closed(triangle).cells == triangle
+}
+
+test "only a closed chain's indexes go round" {
+  triangle = cells_at([(0, 0), (1, 0), (1, 1)])
+  expect Chain.closed(triangle).cell(-1) == Cell(1, 1)
+  expect Chain.closed(triangle).cell(7) == Cell(1, 0)
+  expect not Chain.open(triangle).has_index(each(-1, 3))
+  expect not Chain.closed([]).has_index(0)
+}
