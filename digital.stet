@@ -32,3 +32,4 @@ pub type Tracker = tracker.Tracker
 pub type Chain = chain.Chain
 pub type NotANeighbor = chain.NotANeighbor
 pub type Run = chain.Run
+pub type Tangent = chain.Tangent

@@ -1,6 +1,6 @@
 // A chain of neighboring cells, such as a stroke or a shape's outline.
 
-part runs
+part runs, tangents
 
 import ./band { Band }
 import ./grid { Cell, Connectivity, Offset }

@@ -1,0 +1,36 @@
+// Estimates which way a chain is heading at each cell, by blending the slopes of the runs through
+// it. This follows Lachaud, Vialard and de Vieilleville's "Fast, accurate and convergent tangent
+// estimation on digital contours".
+
+part of chain
+
+// A direction of travel, as a vector of length 1.
+pub data Tangent { dx: F64, dy: F64 }
+
+// Returns the angle in radians, from -pi to pi, measured from the x axis toward the y axis.
+pub fn Tangent.angle(self) -> F64 { @dy.atan2(@dx) }
+
+// Returns a tangent for each cell. It's none where the chain has no direction, which is at a lone
+// cell, and where the chain turns exactly back on itself.
+pub fn Chain.tangents(self) -> List<Tangent?> {
+  if @size() == 1 { return [none] }
+
+  var sums = List.filled(@size(), (0.0, 0.0))
+  for run in @runs() {
+    direction = unit(F64(run.slope().dx), F64(run.slope().dy)) else panic("a slope isn't (0, 0)")
+    for index in run.first..=run.last {
+      // A run counts most at its middle, so the tangent turns gradually as runs come and go.
+      weight = F64(min(index - run.first, run.last - index) + 1)
+      edit sum = sums[@wrapped(index)]
+      sum.0 += weight * direction.dx
+      sum.1 += weight * direction.dy
+    }
+  }
+
+  sums.map(((dx, dy)) => unit(dx, dy))
+}
+
+fn unit(dx: F64, dy: F64) -> Tangent? {
+  length = (dx * dx + dy * dy).sqrt()
+  if length == 0.0 { none } else { Tangent { dx: dx / length, dy: dy / length } }
+}
