@@ -33,3 +33,4 @@ pub type Chain = chain.Chain
 pub type NotANeighbor = chain.NotANeighbor
 pub type Run = chain.Run
 pub type Tangent = chain.Tangent
+pub type Corner = chain.Corner

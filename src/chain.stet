@@ -1,6 +1,6 @@
 // A chain of neighboring cells, such as a stroke or a shape's outline.
 
-part runs, tangents
+part runs, tangents, corners
 
 import ./band { Band }
 import ./grid { Cell, Connectivity, Offset }
