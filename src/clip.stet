@@ -39,11 +39,44 @@ fn Rect.is_behind(self, cell: Cell, heading: Offset) -> Bool {
 
 // Returns the index in `start..=end` where `is_early` stops being true.
 fn bisect(start: Size, end: Size, is_early: fn(Int) -> Bool) -> Size {
+  require start <= end
+
   var low = start, high = end
   while low < high {
+    invariant start <= low <= high <= end
+    invariant (low == start or is_early(low - 1)) and (high == end or not is_early(high))
+
     middle = low + (high - low) / 2
     if is_early(middle) { low = middle + 1 } else { high = middle }
   }
 
   low
+}
+
+// Whether a path never moves against a heading, in x or in y.
+internal spec fn keeps_heading(path: [Cell], heading: Offset) -> Bool {
+  every j in 0..path.size {
+    every i in 0..=j { is_onward(path[i], path[j], heading) }
+  }
+}
+
+internal spec fn is_onward(from: Cell, to: Cell, heading: Offset) -> Bool {
+  (if heading.dx >= 0 { from.x <= to.x } else { from.x >= to.x })
+    and (if heading.dy >= 0 { from.y <= to.y } else { from.y >= to.y })
+}
+
+// What the two searches find at the span's ends is enough to place every cell.
+internal proof fn span_is_what_shows(rect: Rect, heading: Offset, path: [Cell], span: Span) {
+  require keeps_heading(path, heading), span.start <= span.end <= path.size
+  require span.start == 0 or rect.is_ahead_of(path[span.start - 1], heading)
+  require span.start == path.size or not rect.is_ahead_of(path[span.start], heading)
+  require span.end == span.start or not rect.is_behind(path[span.end - 1], heading)
+  require span.end == path.size or rect.is_behind(path[span.end], heading)
+  claim path.filter(cell => rect.holds(cell)) == path[span.start..span.end]
+
+  prove every i in 0..path.size { rect.holds(path[i]) == (span.start <= i < span.end) }
+  prove path[..span.start].filter(cell => rect.holds(cell)).is_empty()
+  prove path[span.end..].filter(cell => rect.holds(cell)).is_empty()
+  prove path[span.start..span.end].filter(cell => rect.holds(cell)) == path[span.start..span.end]
+  prove path == path[..span.start] + path[span.start..span.end] + path[span.end..]
 }

@@ -1,0 +1,161 @@
+// What holds for every segment.
+
+part of segment
+
+pub proof fn reversing_keeps_the_cells(segment: Segment, index: Int) {
+  require 0 <= index < segment.size()
+  claim segment.reversed().size() == segment.size()
+  claim segment.reversed().cell(segment.size() - 1 - index) == segment.cell(index)
+
+  steps = segment.size() - 1
+  (from, to) = (segment.from, segment.to)
+  cell = segment.cell(index)
+  mirror = segment.reversed().cell(steps - index)
+  rounding_is_reversible(cell.x - from.x, mirror.x - to.x, to.x - from.x, steps, :up, index)
+  if from.x != to.x and from.y != to.y {
+    rounding_is_reversible(
+      cell.y - from.y,
+      mirror.y - to.y,
+      to.y - from.y,
+      steps,
+      segment.y_tie(),
+      index,
+    )
+  }
+}
+
+pub proof fn joins_its_ends(segment: Segment) {
+  claim segment.cell(0) == segment.from and segment.cell(segment.size() - 1) == segment.to
+}
+
+// In particular, each cell is a neighbor of the next, and none comes twice.
+pub proof fn is_a_shortest_path(segment: Segment, i: Int, j: Int) {
+  require 0 <= i <= j < segment.size()
+  claim segment.connectivity.distance(segment.cell(i), segment.cell(j)) == j - i
+
+  never_turns_back(segment, i, j)
+  counts_its_steps(segment, i)
+  counts_its_steps(segment, j)
+}
+
+// A cell's center is within half of a band's width of the true line.
+pub proof fn follows_the_line(segment: Segment, index: Int) {
+  require 0 <= index < segment.size()
+  claim 2 * deviation(segment, segment.cell(index)).abs() <= segment.size() - 1
+
+  counts_its_steps(segment, index)
+}
+
+spec fn deviation(segment: Segment, cell: Cell) -> Int {
+  (segment.to.x - segment.from.x) * (cell.y - segment.from.y)
+    - (segment.to.y - segment.from.y) * (cell.x - segment.from.x)
+}
+
+proof fn never_turns_back(segment: Segment, i: Int, j: Int) {
+  require 0 <= i <= j < segment.size()
+  claim goes_along(segment.cell(j).x - segment.cell(i).x, segment.to.x - segment.from.x, j - i)
+  claim goes_along(segment.cell(j).y - segment.cell(i).y, segment.to.y - segment.from.y, j - i)
+
+  steps = segment.size() - 1
+  (from, to) = (segment.from, segment.to)
+  (a, b) = (segment.cell(i), segment.cell(j))
+  rounding_keeps_order(a.x - from.x, b.x - from.x, to.x - from.x, steps, :up, i, j)
+  rounding_keeps_order(a.y - from.y, b.y - from.y, to.y - from.y, steps, segment.y_tie(), i, j)
+}
+
+// Whether a change has the sign of `rise`, and takes at most some steps.
+spec fn goes_along(change: Int, rise: Int, steps: Int) -> Bool {
+  (rise < 0 or change >= 0) and (rise > 0 or change <= 0) and -steps <= change <= steps
+}
+
+proof fn counts_its_steps(segment: Segment, index: Int) {
+  require 0 <= index < segment.size()
+  claim is_steps_away(segment, segment.cell(index), index)
+
+  (from, to, cell) = (segment.from, segment.to, segment.cell(index))
+  if segment.connectivity == :four {
+    roundings_add_up(
+      cell.x - from.x,
+      cell.y - from.y,
+      to.x - from.x,
+      to.y - from.y,
+      segment.y_tie(),
+      index,
+    )
+  }
+}
+
+// Without diagonal steps, each step changes x or y. With them, each changes the longer of the two.
+spec fn is_steps_away(segment: Segment, cell: Cell, steps: Int) -> Bool {
+  (dx, dy) = (segment.to.x - segment.from.x, segment.to.y - segment.from.y)
+  x = if dx >= 0 { cell.x - segment.from.x } else { segment.from.x - cell.x }
+  y = if dy >= 0 { cell.y - segment.from.y } else { segment.from.y - cell.y }
+  match segment.connectivity {
+    :four => x + y == steps
+    :eight => (dx.abs() < dy.abs() or x == steps) and (dy.abs() < dx.abs() or y == steps)
+  }
+}
+
+spec fn half(steps: Int, tie: Tie) -> Int {
+  if tie == :up { steps / 2 } else { (steps - 1) / 2 }
+}
+
+// Whether `change` is rise * index / steps, to the nearest whole number.
+spec fn is_rounded(change: Int, rise: Int, steps: Int, tie: Tie, index: Int) -> Bool {
+  if steps == 0 { return change == 0 }
+  0 <= index * rise + half(steps, tie) - change * steps < steps
+}
+
+proof fn rounding_is_reversible(
+  there: Int,
+  back: Int,
+  rise: Int,
+  steps: Int,
+  tie: Tie,
+  index: Int,
+) {
+  require 0 <= index <= steps, rise.abs() <= steps
+  require is_rounded(there, rise, steps, tie, index),
+    is_rounded(back, -rise, steps, tie, steps - index)
+  claim there == rise + back
+}
+
+proof fn rounding_keeps_order(a: Int, b: Int, rise: Int, steps: Int, tie: Tie, i: Int, j: Int) {
+  require 0 <= i <= j <= steps, rise.abs() <= steps
+  require is_rounded(a, rise, steps, tie, i), is_rounded(b, rise, steps, tie, j)
+  claim goes_along(b - a, rise, j - i)
+}
+
+proof fn roundings_add_up(x: Int, y: Int, dx: Int, dy: Int, tie: Tie, index: Int) {
+  spec steps = dx.abs() + dy.abs()
+
+  require 0 <= index <= steps, (tie == :down) == ((dx > 0) == (dy > 0))
+  require is_rounded(x, dx, steps, :up, index), is_rounded(y, dy, steps, tie, index)
+
+  claim (if dx >= 0 { x } else { -x }) + (if dy >= 0 { y } else { -y }) == index
+
+  scaling_keeps_order((if dx >= 0 { x } else { -x }) + (if dy >= 0 { y } else { -y }), index, steps)
+}
+
+proof fn advancing_keeps_rounding(
+  from: Coordinate,
+  to: Coordinate,
+  steps: Size,
+  tie: Tie,
+  index: Size,
+) {
+  require index < steps, (to - from).abs() <= steps
+  claim Ramp(from, to, steps, tie, index).advanced() == Ramp(from, to, steps, tie, index + 1)
+}
+
+proof fn goes_one_way(segment: Segment) {
+  claim keeps_heading(segment.drawn(), segment.from.offset_to(segment.to))
+
+  prove every j in 0..segment.size() {
+    every i in 0..=j {
+      is_onward(segment.drawn()[i], segment.drawn()[j], segment.from.offset_to(segment.to))
+    }
+  } by {
+    never_turns_back(segment, i, j)
+  }
+}
