@@ -15,7 +15,12 @@ internal fn band_from(cell: Cell, slope: Offset, connectivity: Connectivity) -> 
 // the band's pattern repeats.
 pub fn Band.width(self) -> Int { @connectivity.length(@slope) }
 
-pub fn Band.holds(self, cell: Cell) -> Bool { 0 <= @depth(cell) < @width() }
+pub fn Band.holds(self, cell: Cell) -> Bool {
+  claim never panics
+
+  here = level(@slope, cell)
+  here - @width() < @low <= here
+}
 
 // Returns which of those lines a cell is on, counting from 0 at the low edge.
 internal fn Band.depth(self, cell: Cell) -> i128 { level(@slope, cell) - @low }

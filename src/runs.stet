@@ -34,7 +34,7 @@ pub fn Chain.runs(self) -> List<Run> {
 // Returns the longest straight run that starts at an index.
 fn run_from(chain: Chain, first: Int) -> Run {
   tracker = follow(chain, first, :forward)
-  Run { first, last: first + tracker.size - 1, band: tracker.band }
+  Run { first, last: first + tracker.size - 1, band: tracker.band() }
 }
 
 // Returns the start of the longest straight run that ends at an index.
