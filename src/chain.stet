@@ -1,9 +1,10 @@
 // A chain of neighboring cells, such as a stroke or a shape's outline.
 
-part runs, tangents, corners
+part runs, tangents, corners, proofs/run_laws
 
 import ./band { Band }
 import ./grid { Cell, Connectivity, Offset }
+import ./straight { Strip, band_shows_straight, is_narrowest, is_straight, part_is_straight }
 import ./tracker { Tracker }
 
 pub type Chain {
@@ -25,6 +26,11 @@ pub NotANeighbor is Shown {
 // Returns a chain with two ends. It may cross itself or turn back.
 pub fn Chain.open(take cells: List<Cell>, connectivity: Connectivity = :eight) -> Chain
     fails NotANeighbor {
+  claim succeeds == is_linked(old cells, connectivity)
+  claim if succeeds {
+    result.cells == old cells and result.connectivity == connectivity and not result.is_closed
+  }
+
   check_steps(cells, connectivity)
   Chain { cells, connectivity, is_closed: false }
 }
@@ -41,7 +47,13 @@ pub fn Chain.closed(take cells: List<Cell>, connectivity: Connectivity = :eight)
   Chain { cells, connectivity, is_closed: true }
 }
 
+pub spec fn is_linked(cells: [Cell], connectivity: Connectivity) -> Bool {
+  every i in 1..cells.size { connectivity.distance(cells[i - 1], cells[i]) == 1 }
+}
+
 fn check_steps(cells: [Cell], connectivity: Connectivity) fails NotANeighbor {
+  claim succeeds == is_linked(cells, connectivity)
+
   for index in 1..cells.size {
     if connectivity.distance(cells[index - 1], cells[index]) != 1 { fail NotANeighbor { index } }
   }

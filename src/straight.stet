@@ -120,3 +120,24 @@ pub proof fn band_shows_straight(band: Band, cells: [Cell]) {
 
   prove Strip { slope: vector(band.slope), low: band.low }.holds_all(cells, band.connectivity)
 }
+
+// A piece of a straight chain is straight, and so is that piece backward.
+pub proof fn part_is_straight(
+  whole: [Cell],
+  piece: [Cell],
+  start: Int,
+  is_backward: Bool,
+  connectivity: Connectivity,
+) {
+  require is_straight(whole, connectivity), 0 <= start, start + piece.size <= whole.size
+  require every i in 0..piece.size {
+    piece[i] == whole[start + if is_backward { piece.size - 1 - i } else { i }]
+  }
+
+  claim is_straight(piece, connectivity)
+
+  prove is_direct(piece, connectivity)
+  prove every strip: Strip {
+    if strip.holds_all(whole, connectivity) { strip.holds_all(piece, connectivity) }
+  }
+}
