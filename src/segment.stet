@@ -4,6 +4,7 @@ part proofs/segment_laws
 
 import ./clip { Rect, Span, is_onward, keeps_heading, span_is_what_shows, visible_span }
 import ./grid { Cell, Connectivity, Coordinate, Difference }
+import ./straight { Strip, Vector, between, cross, is_direct, is_straight }
 
 pub data Segment { from: Cell, to: Cell, connectivity: Connectivity }
 

@@ -46,6 +46,54 @@ pub proof fn follows_the_line(segment: Segment, index: Int) {
   counts_its_steps(segment, index)
 }
 
+pub proof fn is_drawn_straight(segment: Segment) {
+  claim is_straight(segment.drawn(), segment.connectivity)
+
+  (cells, connectivity) = (segment.drawn(), segment.connectivity)
+  prove every j in 0..cells.size {
+    every i in 0..=j { connectivity.distance(cells[i], cells[j]) == j - i }
+  } by {
+    is_a_shortest_path(segment, i, j)
+  }
+
+  prove is_direct(cells, connectivity)
+  prove every i in 0..cells.size { strip_of(segment).holds(cells[i], connectivity) } by {
+    stays_in_its_strip(segment, i)
+  }
+
+  prove strip_of(segment).holds_all(cells, connectivity)
+}
+
+// The strip that's centered on the true line. It has just the edge that ties are rounded toward.
+spec fn strip_of(segment: Segment) -> Strip {
+  if segment.from == segment.to {
+    return Strip { slope: Vector { x: 1, y: 0 }, low: segment.from.y }
+  }
+
+  slope = between(segment.from, segment.to)
+  Strip {
+    slope,
+    low: cross(slope, Vector { x: segment.from.x, y: segment.from.y }) - margin(segment),
+  }
+}
+
+spec fn margin(segment: Segment) -> Int {
+  slope = between(segment.from, segment.to)
+  rounds_y = segment.connectivity == :eight and slope.x.abs() >= slope.y.abs()
+  ties_go_high = if rounds_y { slope.x > 0 } else { slope.y < 0 }
+  half(segment.size() - 1, if ties_go_high { :down } else { :up })
+}
+
+proof fn stays_in_its_strip(segment: Segment, index: Int) {
+  require 0 <= index < segment.size()
+  claim strip_of(segment).holds(segment.cell(index), segment.connectivity)
+
+  counts_its_steps(segment, index)
+  if segment.from != segment.to {
+    prove 0 <= deviation(segment, segment.cell(index)) + margin(segment) < segment.size() - 1
+  }
+}
+
 spec fn deviation(segment: Segment, cell: Cell) -> Int {
   (segment.to.x - segment.from.x) * (cell.y - segment.from.y)
     - (segment.to.y - segment.from.y) * (cell.x - segment.from.x)
