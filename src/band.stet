@@ -1,6 +1,7 @@
 // A straight line on the grid is a band: the cells between two parallel edges.
 
 import ./grid { Cell, Connectivity, Offset }
+import ./straight { norm, strip_of_band, vector }
 
 // The cells for which `0 <= slope.dx * y - slope.dy * x - low < width()`. That's just thick enough
 // for them to form an endless chain.
@@ -13,9 +14,14 @@ internal fn band_from(cell: Cell, slope: Offset, connectivity: Connectivity) -> 
 
 // Returns how many parallel lines of cells the band has. It's also the number of steps after which
 // the band's pattern repeats.
-pub fn Band.width(self) -> Int { @connectivity.length(@slope) }
+pub fn Band.width(self) -> Int {
+  claim result == norm(vector(@slope), @connectivity)
+
+  @connectivity.length(@slope)
+}
 
 pub fn Band.holds(self, cell: Cell) -> Bool {
+  claim result == strip_of_band(self).holds(cell, @connectivity)
   claim never panics
 
   here = level(@slope, cell)

@@ -32,3 +32,10 @@ pub fn Connectivity.length(self, offset: Offset) -> Int {
 
 // Returns the fewest steps between two cells, which is 1 for neighbors.
 pub fn Connectivity.distance(self, from: Cell, to: Cell) -> Int { @length(from.offset_to(to)) }
+
+// Neighbors share a side or, with eight of them, a corner.
+pub proof fn neighbors_touch(connectivity: Connectivity, a: Cell, b: Cell) {
+  spec squared = (b.x - a.x) * (b.x - a.x) + (b.y - a.y) * (b.y - a.y)
+  claim (connectivity.distance(a, b) == 1)
+    == (squared == 1 or (connectivity == :eight and squared == 2))
+}

@@ -29,6 +29,10 @@ pub spec fn needs_width(cells: [Cell], connectivity: Connectivity, width: Int) -
 // A band whose numbers can be of any size.
 pub spec data Strip { slope: Vector, low: Int }
 
+pub spec fn strip_of_band(band: Band) -> Strip {
+  Strip { slope: vector(band.slope), low: band.low }
+}
+
 pub spec fn Strip.holds(self, cell: Cell, connectivity: Connectivity) -> Bool {
   0 <= cross(@slope, Vector { x: cell.x, y: cell.y }) - @low < norm(@slope, connectivity)
 }
@@ -118,7 +122,7 @@ pub proof fn band_shows_straight(band: Band, cells: [Cell]) {
   require is_direct(cells, band.connectivity), every cell in cells { band.holds(cell) }
   claim is_straight(cells, band.connectivity)
 
-  prove Strip { slope: vector(band.slope), low: band.low }.holds_all(cells, band.connectivity)
+  prove strip_of_band(band).holds_all(cells, band.connectivity)
 }
 
 // A piece of a straight chain is straight, and so is that piece backward.
