@@ -11,20 +11,15 @@ pub fn runs_of_segment(segment: Segment) -> List<Run> {
     and result[0].last == segment.size() - 1
 
   cells = segment.cells().list()
-  prove cells == segment.drawn()
   proof is_drawn_straight(segment)
-  prove is_linked(cells, segment.connectivity)
   chain = Chain.open(cells, segment.connectivity)
   spec last = chain.size() - 1
   prove chain.stretch(0, last) == segment.drawn()
-  prove chain.is_longest(0, last)
 
   runs = chain.runs()
   prove every run in runs { run.first == 0 and run.last == last } by {
     inside_is_straight(chain, 0, run.first - 1, run.last, last)
-    inside_is_straight(chain, 0, run.first, run.last + 1, last)
   }
 
-  prove if runs.size > 1 { runs[0].first < runs[1].first }
   runs
 }

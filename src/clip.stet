@@ -43,7 +43,6 @@ fn bisect(start: Size, end: Size, is_early: fn(Int) -> Bool) -> Size {
 
   var low = start, high = end
   while low < high {
-    invariant start <= low <= high <= end
     invariant (low == start or is_early(low - 1)) and (high == end or not is_early(high))
 
     middle = low + (high - low) / 2
@@ -77,6 +76,4 @@ internal proof fn span_is_what_shows(rect: Rect, heading: Offset, path: [Cell], 
   prove every i in 0..path.size { rect.holds(path[i]) == (span.start <= i < span.end) }
   prove path[..span.start].filter(cell => rect.holds(cell)).is_empty()
   prove path[span.end..].filter(cell => rect.holds(cell)).is_empty()
-  prove path[span.start..span.end].filter(cell => rect.holds(cell)) == path[span.start..span.end]
-  prove path == path[..span.start] + path[span.start..span.end] + path[span.end..]
 }

@@ -53,11 +53,11 @@ pub fn Chain.runs(self) -> List<Run> {
   // before 0, which are reported at the end.
   var next = if @is_closed { run_from(self, -1).last + 1 } else { 0 }
   spec var previous = -1
-  proof nothing_is_missed_at_first(self, next)
   while @has_index(next) {
     invariant -1 <= previous < next and previous < @size() and not @is_straight_from(previous, next)
     invariant every run in runs { @has_run(run) and run.first <= previous }
-    invariant every i in 1..runs.size { runs[i - 1].first < runs[i].first }
+
+    // No run that ends before `next` has been missed.
     invariant lists_all_before(self, runs, next)
     decreases @size() - previous
 
@@ -93,6 +93,8 @@ fn earliest_start(chain: Chain, last: Int) -> Int {
 
   size = follow(chain, last, :backward).size
   proof is_straight_either_way(chain, last, size)
+
+  // The cell that was refused going backward would be refused going forward too.
   proof is_straight_either_way(chain, last, size + 1)
   last - size + 1
 }
@@ -126,6 +128,5 @@ fn follow(chain: Chain, start: Int, way: Way) -> Tracker {
     next += way.step
   }
 
-  proof band_shows_straight(tracker.band(), tracker.cells)
   tracker
 }

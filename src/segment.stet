@@ -88,7 +88,10 @@ pub SegmentCells is Iterator {
     if @left == 0 { return none }
     cell = Cell(@x.value, @y.value)
     if @left > 1 {
+      // A step of x gives what a division would.
       proof advancing_keeps_rounding(@segment.from.x, @segment.to.x, @x.steps, :up, @index)
+
+      // So does a step of y.
       proof advancing_keeps_rounding(
         @segment.from.y,
         @segment.to.y,

@@ -94,9 +94,7 @@ pub proof fn bulge_needs_width(
 
   (slope, first, second) = (strip.slope, between(a, b), between(b, c))
   three_vectors(slope, first, second, slope, connectivity)
-  prove progress(slope, slope, connectivity) == width
   prove cross(first, second).abs() == bulge
-  prove cross(slope, first).abs() <= width - 1 and cross(slope, second).abs() <= width - 1
   product_is_small(
     progress(first, slope, connectivity),
     cross(slope, second),
@@ -114,15 +112,11 @@ pub proof fn bulge_needs_width(
 proof fn product_is_small(a: Int, b: Int, most_a: Int, most_b: Int) {
   require a.abs() <= most_a, b.abs() <= most_b
   claim -(most_a * most_b) <= a * b <= most_a * most_b
-
-  product_grows(a.abs(), b.abs(), most_a, most_b)
 }
 
 pub proof fn band_shows_straight(band: Band, cells: [Cell]) {
   require is_direct(cells, band.connectivity), every cell in cells { band.holds(cell) }
   claim is_straight(cells, band.connectivity)
-
-  prove strip_of_band(band).holds_all(cells, band.connectivity)
 }
 
 // A piece of a straight chain is straight, and so is that piece backward.
@@ -139,9 +133,4 @@ pub proof fn part_is_straight(
   }
 
   claim is_straight(piece, connectivity)
-
-  prove is_direct(piece, connectivity)
-  prove every strip: Strip {
-    if strip.holds_all(whole, connectivity) { strip.holds_all(piece, connectivity) }
-  }
 }

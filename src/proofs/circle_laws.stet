@@ -104,8 +104,6 @@ proof fn height_falls_gently(radius: Int, quarter: Int, x: Int, y: Int, next_y: 
   require is_quarter(quarter, radius, :eight), 0 <= x < quarter / 2
   require is_height(y, radius, x), is_height(next_y, radius, x + 1)
   claim y - 1 <= next_y <= y
-
-  prove next_y >= x + 1
 }
 
 proof fn arc_never_turns_back(circle: Circle, i: Int, j: Int) {

@@ -72,17 +72,6 @@ pub proof fn inside_is_straight(chain: Chain, first: Int, from: Int, to: Int, la
   }
 }
 
-proof fn nothing_is_missed_at_first(chain: Chain, next: Int) {
-  require next == 0 or chain.is_straight_from(-1, next - 1)
-  claim lists_all_before(chain, [], next)
-
-  prove every first in 0..chain.size() {
-    every last in 0..next { not chain.is_longest(first, last) }
-  } by {
-    inside_is_straight(chain, -1, first - 1, last, next - 1)
-  }
-}
-
 // Every run that's still to come starts at `start` or later.
 proof fn starts_further_on(chain: Chain, previous: Int, start: Int, next: Int) {
   require previous < next, not chain.is_straight_from(previous, next)
@@ -95,13 +84,6 @@ proof fn starts_further_on(chain: Chain, previous: Int, start: Int, next: Int) {
   }
 
   inside_is_straight(chain, start, previous, next, next)
-  prove every first in 0..start {
-    every last: Int {
-      if chain.is_longest(first, last) { last < next }
-    }
-  } by {
-    inside_is_straight(chain, first, start - 1, next, last)
-  }
 }
 
 proof fn is_the_next_run(chain: Chain, runs: [Run], run: Run, next: Int) {
@@ -113,7 +95,8 @@ proof fn is_the_next_run(chain: Chain, runs: [Run], run: Run, next: Int) {
   claim lists_all_before(chain, runs + [run], run.last + 1)
 
   inside_is_straight(chain, run.first, run.first, run.last + 1, next)
-  inside_is_straight(chain, run.first - 1, run.first - 1, next, run.last)
+
+  // Any other run that ended here would lie inside this one, or start before it and reach `next`.
   prove every first in 0..chain.size() {
     every last in next..=run.last {
       if chain.is_longest(first, last) { first == run.first and last == run.last }

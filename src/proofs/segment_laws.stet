@@ -60,8 +60,6 @@ pub proof fn is_drawn_straight(segment: Segment) {
   prove every i in 0..cells.size { strip_of(segment).holds(cells[i], connectivity) } by {
     stays_in_its_strip(segment, i)
   }
-
-  prove strip_of(segment).holds_all(cells, connectivity)
 }
 
 // The strip that's centered on the true line. It has just the edge that ties are rounded toward.
@@ -181,8 +179,6 @@ proof fn roundings_add_up(x: Int, y: Int, dx: Int, dy: Int, tie: Tie, index: Int
   require is_rounded(x, dx, steps, :up, index), is_rounded(y, dy, steps, tie, index)
 
   claim (if dx >= 0 { x } else { -x }) + (if dy >= 0 { y } else { -y }) == index
-
-  scaling_keeps_order((if dx >= 0 { x } else { -x }) + (if dy >= 0 { y } else { -y }), index, steps)
 }
 
 proof fn advancing_keeps_rounding(

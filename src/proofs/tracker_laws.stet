@@ -64,23 +64,11 @@ proof fn onward_is_direct(cells: [Cell], cell: Cell, connectivity: Connectivity)
     and norm(between(cells[0], cell), connectivity) == cells.size
   claim is_direct(cells + [cell], connectivity) == is_onward
 
-  longer = cells + [cell]
-  prove longer[0] == cells[0]
-    and longer[cells.size - 1] == cells[cells.size - 1]
-    and longer[cells.size] == cell
   if is_onward {
     prove every i in 0..cells.size {
       norm(between(cells[i], cell), connectivity) == cells.size - i
-    } by {
-      triangle(cells[0], cells[i], cell, connectivity)
-      triangle(cells[i], cells[cells.size - 1], cell, connectivity)
     }
   }
-}
-
-proof fn triangle(a: Cell, b: Cell, c: Cell, connectivity: Connectivity) {
-  claim norm(between(a, c), connectivity)
-    <= norm(between(a, b), connectivity) + norm(between(b, c), connectivity)
 }
 
 proof fn one_step_is_snug(fit: Fit, cells: [Cell]) {
@@ -91,17 +79,11 @@ proof fn one_step_is_snug(fit: Fit, cells: [Cell]) {
   require fit == Fit(edge, edge, cells[0].offset_to(cells[1]), fit.band.connectivity)
 
   claim is_snug(fit, cells) and is_narrowest(fit.band, cells)
-
-  prove fit.band.width() == 1
 }
 
 proof fn still_points_along(band: Band, cells: [Cell], cell: Cell) {
   require points_along(band, cells), is_direct(cells + [cell], band.connectivity)
   claim points_along(band, cells + [cell])
-
-  longer = cells + [cell]
-  prove norm(between(longer[cells.size - 1], longer[cells.size]), band.connectivity) == 1
-  prove norm(between(longer[0], longer[cells.size]), band.connectivity) == cells.size
 }
 
 proof fn each_step_gains_one(cells: [Cell], i: Int, connectivity: Connectivity) {
@@ -109,10 +91,6 @@ proof fn each_step_gains_one(cells: [Cell], i: Int, connectivity: Connectivity) 
 
   spec whole = between(cells[0], cells[cells.size - 1])
   claim progress(between(cells[0], cells[i]), whole, connectivity) == i
-
-  prove norm(between(cells[0], cells[i]), connectivity) == i
-  prove norm(between(cells[i], cells[cells.size - 1]), connectivity) == cells.size - 1 - i
-  prove norm(whole, connectivity) == cells.size - 1
 }
 
 // Relates a cell's inset to the one that it would have if the edge tilted about the cell at
@@ -132,17 +110,12 @@ proof fn tilt_equation(band: Band, side: Side, cells: [Cell], pivot: Int, i: Int
     (vector(band.slope), between(cells[pivot], cells[end]), between(cells[pivot], cells[i]))
   each_step_gains_one(cells, pivot, connectivity)
   each_step_gains_one(cells, i, connectivity)
-  each_step_gains_one(cells, end, connectivity)
   prove progress(slope, whole, connectivity) == band.width()
   prove progress(chord, whole, connectivity) == end - pivot
   prove progress(arm, whole, connectivity) == i - pivot
   three_vectors(slope, chord, arm, whole, connectivity)
   prove band.width() * cross(chord, arm)
     == (end - pivot) * cross(slope, arm) - (i - pivot) * cross(slope, chord)
-  prove inset(band, side, cells[i])
-    == if side == :low { cross(slope, arm) } else { -cross(slope, arm) }
-  prove inset(band, side, cells[end])
-    == if side == :low { cross(slope, chord) } else { -cross(slope, chord) }
 }
 
 // What's known when a cell is offered to a fit.
@@ -167,11 +140,6 @@ proof fn staying_is_snug(fit: Fit, next: Fit, cells: [Cell], cell: Cell) {
   prove position(longer, cell, fit.band.connectivity) == cells.size
   prove is_touched(next, :low, longer)
   prove is_touched(next, :high, longer)
-  prove every strip: Strip {
-    if strip.holds_all(longer, fit.band.connectivity) {
-      strip.holds_all(cells, fit.band.connectivity)
-    }
-  }
 }
 
 proof fn touches_each_period(fit: Fit, side: Side, cells: [Cell], cell: Cell) {
@@ -223,7 +191,6 @@ proof fn bulge_of_outside_cell(fit: Fit, cells: [Cell], cell: Cell, side: Side) 
   tilt_equation(fit.band, side, longer, pivot, at)
   solve_bulge(fit.band.width(), bulge, steps, at - pivot, inset(fit.band, side, cell))
   prove norm(between(near, far), connectivity) + norm(between(far, cell), connectivity) == steps
-  prove cross(between(near, cell), between(near, far)).abs() == bulge
   prove every strip: Strip {
     if strip.holds_all(longer, connectivity) {
       norm(strip.slope, connectivity) * (steps - bulge) >= steps
@@ -237,9 +204,6 @@ proof fn solve_bulge(width: Int, bulge: Int, steps: Int, far: Int, outside: Int)
   require 1 <= far, 1 <= steps - far <= width, outside < 0
   require width * bulge == steps * (width - 1) - far * outside
   claim if outside == -1 { bulge == steps - 1 and steps - far == width } else { bulge >= steps }
-
-  scaling_keeps_order(bulge, steps - 1, width)
-  scaling_keeps_order(outside, -1, far)
 }
 
 proof fn far_cell_is_bent(fit: Fit, cells: [Cell], cell: Cell, side: Side) {
@@ -272,10 +236,6 @@ proof fn tilting_keeps_a_cell(fit: Fit, cells: [Cell], cell: Cell, side: Side, i
 proof fn solve_inset(width: Int, tilted: Int, steps: Int, at: Int, inset: Int) {
   require -width < at < steps, 0 <= steps, 0 <= inset < width, width * tilted == steps * inset + at
   claim 0 <= tilted < steps
-
-  scaling_keeps_order(inset, width, steps)
-  scaling_keeps_order(tilted, steps, width)
-  scaling_keeps_order(tilted, 0, width)
 }
 
 proof fn tilting_is_snug(fit: Fit, next: Fit, cells: [Cell], cell: Cell, side: Side) {
@@ -292,20 +252,17 @@ proof fn tilting_is_snug(fit: Fit, next: Fit, cells: [Cell], cell: Cell, side: S
   bulge_of_outside_cell(fit, cells, cell, side)
   prove longer[pivot] == near.first and longer[cells.size] == cell
   prove next.band.width() == cells.size - pivot
-  prove position(longer, cell, connectivity) == cells.size
   prove every other: Cell {
     inset(next.band, side, other) == tilted_inset(near.first, cell, side, other)
   }
 
   prove every i in 0..cells.size { next.band.holds(cells[i]) } by {
     tilting_keeps_a_cell(fit, cells, cell, side, i)
-    prove inset(next.band, side, cells[i]) == tilted_inset(near.first, cell, side, cells[i])
   }
 
   prove inset(next.band, side, cell) == 0 and inset(next.band, side, near.first) == 0
-  prove inset(next.band, opposite(side), far.last) == 0
-  prove is_touched(next, side, longer)
   prove is_touched(next, opposite(side), longer)
-  prove points_along(next.band, longer)
+
+  // The near edge's two contacts and the far edge's one are what no narrower band could hold.
   prove needs_width(longer, connectivity, next.band.width())
 }
