@@ -2,7 +2,6 @@
 
 part proofs/circle_laws
 
-import arrays
 import ./clip { Rect, Span, is_onward, keeps_heading, span_is_what_shows, visible_span }
 import ./grid { Cell, Connectivity, Offset, max_coordinate, min_coordinate }
 
@@ -63,17 +62,14 @@ pub spec fn Circle.drawn(self) -> List<Cell> { @arc(0) + @arc(1) + @arc(2) + @ar
 pub fn Circle.cells(self) -> CircleCells {
   claim result.remaining() == @drawn()
 
-  CircleCells {
-    circle: self,
-    spans: arrays.map(quadrants, q => Span { start: 0, end: @quadrant_size(q) }),
-  }
+  CircleCells { circle: self, spans: each_quadrant(q => Span { start: 0, end: @quadrant_size(q) }) }
 }
 
 // Yields those of `cells()` that are in the rectangle. The others take almost no time.
 pub fn Circle.cells_in(self, rect: Rect) -> CircleCells {
   claim result.remaining() == @drawn().filter(cell => rect.holds(cell))
 
-  CircleCells { circle: self, spans: arrays.map(quadrants, q => @visible_steps(q, rect)) }
+  CircleCells { circle: self, spans: each_quadrant(q => @visible_steps(q, rect)) }
 }
 
 // Each span has the steps of one quadrant that are still to come.
@@ -105,7 +101,9 @@ pub CircleCells is Iterator {
 
 type Quadrant = Int where 0 <= it < 4
 
-const quadrants: [Quadrant; 4] = [0, 1, 2, 3]
+fn each_quadrant(span_of: fn(Quadrant) -> Span) -> [Span; 4] {
+  [span_of(0), span_of(1), span_of(2), span_of(3)]
+}
 
 fn Circle.quadrant_size(self, quadrant: Quadrant) -> Size {
   if @radius == 0 and quadrant == 0 { 1 } else { @quarter }
