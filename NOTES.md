@@ -12,3 +12,15 @@
 5. A run's band holds all of its cells, and no narrower band does.
 6. A run can't be extended by the next cell at either end and stay straight.
 7. No run is missed. Every straight stretch of my chain is inside one of the runs.
+
+## Other rules
+- Where a segment passes exactly between two cells, it takes the one with the greater x or y. Without diagonal steps, it takes the one with the greater x. So a segment's mirror image can differ at those cells.
+- A circle starts at its greatest x, and sets off toward greater y. With a radius of 0, it's just its center.
+- With diagonal steps, a circle is the usual midpoint circle, so a few radii, such as 4 and 11, have a square step on each diagonal. Without them, it's every cell that the true circle passes through.
+- A clipped circle keeps the whole circle's order, so it can jump from one arc to another.
+- A rectangle whose `min` is past its `max` is empty.
+- A chain may be empty, cross itself or turn back. A closed chain may be given with its first cell again at the end, and that copy is dropped.
+- A chain of one cell is one run, with the slope (1, 0) and no tangent.
+- A run's slope is that of its narrowest band, which may not be the slope that it was drawn with.
+- An open chain's ends aren't corners. Of two corners that are within half of a straight run of each other, only the sharper is reported.
+- Angles are measured from the x axis toward the y axis.

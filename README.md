@@ -1,2 +1,74 @@
 # digital
-Draws segments and circles as exact chains of grid cells, and finds the straight runs in a chain.
+Draws segments and circles as exact chains of grid cells, and works backward from a chain to its straight runs, tangents and corners. It's a Stet package for pixel editors and outline analyzers. Everything but the tangents and corners is done in whole numbers.
+
+Add it with `stet add DIR grid/digital`, where DIR is this folder.
+
+```stet
+import grid/digital { Cell, Chain, Circle, Rect, Segment }
+
+fn main() {
+  // (0, 0), (1, 0), (2, 1), (3, 1), (4, 2), (5, 2)
+  for cell in Segment(Cell(0, 0), Cell(5, 2)).cells() { Console.print("({cell.x}, {cell.y})") }
+
+  // A huge circle with no diagonal steps. Only the 64 cells in the window are visited.
+  window = Rect(Cell(0, 0), Cell(63, 63))
+  horizon = Circle(Cell(32, 1_000_020), 1_000_000, :four)
+  Console.print("{horizon.cells_in(window).count()} cells show")
+
+  // A stroke that goes right, and then along y. It has the runs 0 to 10 and 10 to 20.
+  cells = Segment(Cell(0, 0), Cell(10, 0)).cells().list()
+    + Segment(Cell(10, 1), Cell(10, 10)).cells().list()
+  stroke = Chain.open(cells)
+  for run in stroke.runs() {
+    Console.print("{run.first} to {run.last} heads ({run.slope().dx}, {run.slope().dy})")
+  }
+
+  for corner in stroke.corners() { Console.print("cell {corner.index} is a corner") }
+}
+```
+
+demo/main.stet draws some shapes and an analyzed outline as text. Build it with `stet build demo/main.stet -o tmp/demo`, and run `tmp/demo`.
+
+## Drawing
+Coordinates run from -2³¹ to 2³¹ - 1. `Cell(x, y)` panics outside that range, so check a number from outside with `Coordinate.of(n)`. Each shape, chain and tracker takes a last argument, `:eight` (the default) to allow diagonal steps, or `:four` to forbid them.
+
+| Call | What it gives |
+|-|-|
+| `Segment(from, to)` | A segment that includes both ends. `reversed()` swaps them. |
+| `Circle(center, radius)` | A circle. It fails if the radius is negative, or a cell would be off the grid. |
+| `cells()` | An iterator over either shape's cells, in order. `list()` collects them. |
+| `cells_in(Rect(min, max))` | The same, for just the cells in a rectangle, which includes `min` and `max`. Finding them takes a binary search, however large the shape is. |
+| `size()`, `cell(index)` | The number of cells, and any one of them in constant time. |
+
+## Recognizing
+A *band* with the slope (dx, dy) is the cells for which `0 <= dx * y - dy * x - low < width`. Its width is `max(|dx|, |dy|)` with diagonal steps, and `|dx| + |dy|` without. A chain is *straight* if it takes the fewest possible steps between its ends, and some band holds all of its cells.
+
+| Call | What it gives |
+|-|-|
+| `Tracker(first)` | Follows a chain as it's drawn. `push(cell)` takes constant time, and returns false and changes nothing if the chain wouldn't be straight. `band()` is the narrowest band so far. |
+| `Chain.open(cells)`, `Chain.closed(cells)` | A stroke, or a loop. Each fails with the index of a cell that isn't a neighbor of the one before, and a cell isn't its own neighbor. |
+| `runs()` | Every straight run that can't be extended, in order, with its `first` and `last` indexes, `band` and `slope()`. Runs overlap. In a loop, `last` can be past the end, so look cells up with `chain.cell(index)`, which goes round. |
+| `tangents()` | A unit vector for each cell, blended from the runs through it, or none where the chain has no direction. |
+| `corners()` | The cells where the chain turns more sharply than a smooth curve could, each with its `index` and `turn` in radians. |
+
+A corner needs enough straight cells on each side to tell it from a curve: about 6 for a right angle, and 12 for half of one. So a very small square has no corners.
+
+The last three calls take time in proportion to the total length of the runs. On a circle of two million cells, each takes about a tenth of a second.
+
+## What's proved
+- A reversed segment has the same cells in reverse.
+- Clipping a segment or a circle gives exactly those of its cells that are in the rectangle, in the same order.
+- A segment joins its ends in the fewest allowed steps, and the true line touches each of its cells.
+- The true circle passes through each of a circle's cells. Each cell is a neighbor of the next, and the last of the first, unless the radius is 0.
+- Every drawn segment is recognized as one straight run.
+- A tracker takes a cell exactly when the chain stays straight.
+- A tracker's or a run's band holds all of its cells, and no narrower band does.
+- Each reported run is straight, and wouldn't be with the next cell at either end. Every such run is reported once, in order, for open and closed chains.
+
+These are about calls that return. Some indexes and sums are checked at run time, and would panic sooner than give a wrong answer.
+
+## What's only tested
+- A circle goes round once, repeats no cell, and leaves none out.
+- A slope is in lowest terms, and points the way that the chain goes.
+- `Chain.closed` accepts loops, and refuses broken ones.
+- Tangents and corners are estimates. A circle's tangents are within 8° of the true ones at radius 10, 3° at 100 and 1° at 1000. Circles up to radius 200 have no corners, and a turned polygon has one within a cell of each vertex.

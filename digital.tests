@@ -1,0 +1,27 @@
+// The package as its users see it. The modules in src have the thorough tests.
+
+test "the README's huge circle crosses its window in one row" {
+  horizon = Circle(Cell(32, 1_000_020), 1_000_000, :four)
+  expect horizon.cells_in(Rect(Cell(0, 0), Cell(63, 63))).list()
+    == List.filled_by(64, x => Cell(x, 20))
+}
+
+test "the README's stroke has two runs and a corner" {
+  cells = Segment(Cell(0, 0), Cell(10, 0)).cells().list()
+    + Segment(Cell(10, 1), Cell(10, 10)).cells().list()
+  stroke = Chain.open(cells)
+  expect stroke.runs().map(run => (run.first, run.size(), run.slope().dx))
+    == [(0, 11, 1), (10, 11, 0)]
+  expect stroke.corners().map(corner => corner.index) == [10]
+}
+
+test "a number from outside can be checked" {
+  expect Coordinate.of(2_147_483_647) is not none and Coordinate.of(2_147_483_648) is none
+  expect Coordinate.of(-2_147_483_648) is not none and Coordinate.of(-2_147_483_649) is none
+}
+
+test "failures say what's wrong" {
+  expect "{NotANeighbor { index: 3 }}"
+    == "cell 3 of the chain isn't a neighbor of the cell before it"
+  expect "{CircleError.negative_radius}" == "the circle's radius is negative"
+}
