@@ -10,9 +10,8 @@ import ./src/grid
 import ./src/segment
 import ./src/tracker
 
-pub type Difference = grid.Difference
-
 pub type Coordinate = grid.Coordinate
+pub type Difference = grid.Difference
 pub type Cell = grid.Cell
 pub type Offset = grid.Offset
 pub type Connectivity = grid.Connectivity
