@@ -2,7 +2,7 @@ import math { pi, tau }
 import ./chain { Chain, Corner }
 import ./circle { Circle }
 import ./grid { Cell, Connectivity }
-import ./helpers { Near, cells_at, polyline }
+import ./helpers { Near, cells_at, outline, polyline }
 
 fn corner_cells(chain: Chain) -> List<Cell> {
   chain.corners().map(corner => chain.cells[corner.index])
@@ -80,3 +80,69 @@ test "any chain's corners are in order" (points: [(Near, Near); 5], connectivity
 }
 
 expect Chain.closed([]).corners().is_empty()
+
+// The outline of |ax + by| <= along, |ay - bx| <= across.
+fn tilted_outline(a: Int, b: Int, along: Int, across: Int) -> List<Cell> {
+  outline(:eight, (x, y) => (a * x + b * y).abs() <= along and (a * y - b * x).abs() <= across)
+}
+
+fn distance(cell: Cell, point: (F64, F64)) -> F64 {
+  max((F64(cell.x) - point.0).abs(), (F64(cell.y) - point.1).abs())
+}
+
+// Expects one corner within `reach` of each vertex in x and in y, and no others. Each has to turn
+// by within 20° of `degrees`.
+fn expect_corners(chain: Chain, vertices: [(F64, F64)], degrees: F64, reach: F64 = 2.0) {
+  found = corner_cells(chain)
+  expect found.size == vertices.size
+  for vertex in vertices { expect found.any(cell => distance(cell, vertex) <= reach) }
+  for corner in chain.corners() { expect (corner.turn.to_degrees() - degrees).abs() <= 20.0 }
+}
+
+test "a tilted square's outline has four corners, whichever way it goes" {
+  (a, b, half, size, (x, y)) = each(
+    (3, 2, 60, 108, (4.6, 23.1)),
+    (4, 3, 90, 112, (3.6, 25.2)),
+    (3, 2, 603, 1112, (46.4, 231.9)),
+  )
+
+  cells = tilted_outline(a, b, half, half)
+  expect cells.size == size
+  vertices = [(x, y), (-y, x), (-x, -y), (y, -x)]
+  expect_corners(Chain.closed(cells), vertices, 90.0)
+  expect_corners(Chain.closed(cells.reversed()), vertices, -90.0)
+}
+
+test "a tilted rectangle's outline has four corners, wherever it starts" {
+  cells = tilted_outline(3, 2, 75, 50)
+  expect cells.size == 114
+  for start in 0..cells.size {
+    chain = Chain.closed(List.filled_by(cells.size, i => cells[(start + i) % cells.size]))
+    expect_corners(chain, [(25.0, 0.0), (9.6, 23.1), (-25.0, 0.0), (-9.6, -23.1)], 90.0)
+  }
+}
+
+test "an open piece of a tilted square's outline has its corner" {
+  cells = cells_at([(14, 8), (14, 9), (13, 10), (12, 11), (12, 12), (11, 13), (10, 14), (10, 15)])
+    + cells_at([(9, 16), (8, 17), (8, 18), (7, 19), (6, 20), (6, 21), (5, 22), (4, 22), (3, 22)])
+    + cells_at([(2, 21), (1, 20), (0, 20), (-1, 19), (-2, 18), (-3, 18), (-4, 17), (-5, 16)])
+    + cells_at([(-6, 16), (-7, 15), (-8, 14), (-9, 14)])
+  expect_corners(Chain.open(cells), [(4.6, 23.1)], 90.0)
+}
+
+test "a tilted square whose vertices are cells has its corners exactly there" {
+  chain = Chain.closed(tilted_outline(3, 2, 65, 65))
+  expect chain.size() == 120
+  expect corner_cells(chain) == cells_at([(5, 25), (-25, 5), (-5, -25), (25, -5)])
+}
+
+test "a filled disc's outline has no corners" {
+  connectivity = each(Connectivity.all)
+  for radius in 2..=200 {
+    cells = outline(connectivity, (x, y) => x * x + y * y <= radius * radius)
+    expect Chain.closed(cells, connectivity).corners().is_empty()
+  }
+}
+
+// The disc of radius 1 is too small to trace.
+expect Chain.closed(cells_at([(1, 0), (0, 1), (-1, 0), (0, -1)])).corners().is_empty()

@@ -51,3 +51,27 @@ pub fn polyline(points: [(Int, Int)], connectivity: Connectivity) -> List<Cell> 
 
   cells
 }
+
+// The steps to a cell's neighbors, turning from the x axis toward the y axis.
+const compass = [(1, 0), (1, 1), (0, 1), (-1, 1), (-1, 0), (-1, -1), (0, -1), (1, -1)]
+
+// Traces the edge of a filled shape that holds (0, 0) and its neighbors, going from greater x
+// toward greater y. With diagonal steps, that's the cells that share a side with a cell outside.
+pub fn outline(connectivity: Connectivity, is_filled: fn(Int, Int) -> Bool) -> List<Cell> {
+  var start = Cell(0, 0)
+  while is_filled(start.x + 1, 0) { start = Cell(start.x + 1, 0) }
+
+  var cells: List<Cell> = [start], heading = 2
+  loop {
+    // Face outward, and turn until the way is filled.
+    here = cells[cells.size - 1]
+    heading = (heading + 6) % 8
+    while not is_filled(here.x + compass[heading].0, here.y + compass[heading].1) {
+      heading = (heading + if connectivity == :four { 2 } else { 1 }) % 8
+    }
+
+    next = Cell(here.x + compass[heading].0, here.y + compass[heading].1)
+    if cells.size > 1 and here == start and next == cells[1] { return copy cells[..cells.size - 1] }
+    cells.push(next)
+  }
+}
