@@ -1,4 +1,5 @@
 import math { pi, tau }
+import random
 import ./chain { Chain, Corner }
 import ./circle { Circle }
 import ./grid { Cell, Connectivity }
@@ -31,6 +32,13 @@ test "a square needs sides of six steps" {
   for side in 1..=12 {
     square = Chain.closed(polyline([(0, 0), (side, 0), (side, side), (0, side), (0, 0)], :eight))
     expect square.corners().size == if side >= 6 { 4 } else { 0 }
+  }
+}
+
+test "a narrow bar has two corners at each end" {
+  for length in 6..=30 {
+    points = [(0, 0), (3, 0), (3, length), (0, length), (0, 0)]
+    expect corner_cells(Chain.closed(polyline(points, :four), :four)) == cells_at(points[..4])
   }
 }
 
@@ -146,3 +154,122 @@ test "a filled disc's outline has no corners" {
 
 // The disc of radius 1 is too small to trace.
 expect Chain.closed(cells_at([(1, 0), (0, 1), (-1, 0), (0, -1)])).corners().is_empty()
+
+// The outline of a filled convex polygon. Its vertices are taken to a millionth of a cell, so that
+// no rounding frays an edge.
+fn polygon_outline(vertices: [(F64, F64)], connectivity: Connectivity) -> List<Cell> {
+  scale = 1_000_000
+  points = vertices.map(((x, y)) => (rounded(x * F64(scale)), rounded(y * F64(scale))))
+  outline(connectivity, (x, y) => {
+    for i, (from_x, from_y) in points {
+      (to_x, to_y) = points[(i + 1) % points.size]
+      if (to_x - from_x) * (y * scale - from_y) < (to_y - from_y) * (x * scale - from_x) {
+        return false
+      }
+    }
+
+    true
+  })
+}
+
+type Rectangle { center: (F64, F64), angle: F64, width: F64, height: F64 }
+
+fn Rectangle.vertices(self) -> List<(F64, F64)> {
+  (cos, sin) = (@angle.cos(), @angle.sin())
+  [(0.5, 0.5), (-0.5, 0.5), (-0.5, -0.5), (0.5, -0.5)].map(((u, v)) => {
+    (x, y) = (u * @width, v * @height)
+    (@center.0 + x * cos - y * sin, @center.1 + x * sin + y * cos)
+  })
+}
+
+// How far a corner may be from its vertex. That's 2 cells, and a hair more if the tilt is too
+// slight to show in 14 cells of a side, since then the cells can't tell which way the tip leans.
+fn Rectangle.reach(self) -> F64 {
+  tilt = min(@angle.tan().abs(), 1.0 / @angle.tan().abs())
+  if tilt * 14.0 < 1.0 { 2.0 + tilt } else { 2.0 }
+}
+
+// Expects the corners of the loop and of the open piece around each vertex, both ways round.
+fn expect_right_angles(rectangle: Rectangle, connectivity: Connectivity, start: Int) {
+  vertices = rectangle.vertices()
+  ring = Chain.closed(polygon_outline(vertices, connectivity), connectivity)
+  for way in [1, -1] {
+    degrees = 90.0 * F64(way)
+    cells = List.filled_by(ring.size(), i => ring.cell(start + way * i))
+    expect_corners(Chain.closed(cells, connectivity), vertices, degrees, rectangle.reach())
+
+    for vertex in vertices {
+      middle = ring.cells.find_min_by(cell => distance(cell, vertex)) else panic("it has cells")
+      piece = List.filled_by(29, i => ring.cell(middle + way * (i - 14)))
+      expect_corners(Chain.open(piece, connectivity), [vertex], degrees, rectangle.reach())
+    }
+  }
+}
+
+test "any filled rectangle with sides of 20 cells or more has its four corners" (seed: Int) {
+  var rng = random.new(seed)
+  for connectivity in Connectivity.all {
+    for longest in [20.0, 30.0, 120.0] {
+      rectangle = Rectangle {
+        center: (rng.float(), rng.float()),
+        angle: rng.float() * tau,
+        width: 20.0 + rng.float() * (longest - 20.0),
+        height: 20.0 + rng.float() * (longest - 20.0),
+      }
+
+      expect_right_angles(rectangle, connectivity, rng.below(400))
+    }
+  }
+}
+
+// These edges repeat every few cells, which a random angle seldom gives.
+test "a filled square with a simple slope has its four corners" {
+  connectivity = each(Connectivity.all)
+  (dx, dy) = each((1, 0), (1, 1), (2, 1), (3, 1), (3, 2), (4, 3), (5, 2), (12, 5))
+  for i in 0..16 {
+    center = (F64(i % 4) / 4.0, F64(i / 4) / 4.0)
+    square = Rectangle { center, angle: F64(dy).atan2(F64(dx)), width: 20.0, height: 20.0 }
+    expect_right_angles(square, connectivity, i)
+  }
+}
+
+// The outline is an upright square that lacks one tip, as it would if slightly tilted either way.
+test "two rectangles can share an outline, though no cell is within 2 of both of their tips" {
+  tilted = Rectangle { center: (-0.08, 0.02), angle: 0.04, width: 20.9, height: 21.2 }
+  mirrored = Rectangle { center: (0.02, -0.08), angle: -0.04, width: 21.2, height: 20.9 }
+  cells = polygon_outline(tilted.vertices(), :eight)
+  expect polygon_outline(mirrored.vertices(), :eight) == cells
+
+  (one, other) = (tilted.vertices()[0], mirrored.vertices()[0])
+  expect not cells.any(cell => distance(cell, one) <= 2.0 and distance(cell, other) <= 2.0)
+  expect_right_angles(tilted, :eight, 0)
+  expect_right_angles(mirrored, :eight, 0)
+}
+
+test "a filled polygon has a corner near each vertex, however it's turned" {
+  connectivity = each(Connectivity.all)
+  sides = each(3, 5, 6, 8)
+  for degrees in 0..90 {
+    vertices = List.filled_by(sides, i => {
+      angle = F64(degrees).to_radians() + tau * F64(i) / F64(sides)
+      (0.3 + 40.0 * angle.cos(), 0.6 + 40.0 * angle.sin())
+    })
+
+    chain = Chain.closed(polygon_outline(vertices, connectivity), connectivity)
+    expect_corners(chain, vertices, 360.0 / F64(sides), 3.0)
+  }
+}
+
+test "a filled wedge has a corner at its sharp tip, however it's turned" {
+  connectivity = each(Connectivity.all)
+  for degrees in 0..90 {
+    vertices = [(0, 60.0), (120, 25.0), (240, 25.0)].map(((offset, radius)) => {
+      angle = F64(degrees + offset).to_radians()
+      (radius * angle.cos(), radius * angle.sin())
+    })
+
+    found = corner_cells(Chain.closed(polygon_outline(vertices, connectivity), connectivity))
+    expect found.size == 3
+    for vertex in vertices { expect found.any(cell => distance(cell, vertex) <= 5.0) }
+  }
+}
