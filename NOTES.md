@@ -3,6 +3,7 @@
 ## Open questions
 - **What are "the longest straight runs"?** They're taken to be all the runs that can't be extended at either end, as the spec's last rule suggests. Such runs overlap, so they don't cut a chain into separate pieces.
 - **How large is the grid?** The spec doesn't say. Coordinates are 32-bit signed numbers, so that every product can be worked out exactly.
+- **Must a traced rectangle's corner be within exactly 2 cells of its vertex?** It can't always be. Two rectangles that are slightly tilted in opposite ways can have the same outline, and no cell that's within 2 of both of their vertices. So within about 4° of upright, up to 2.08 is allowed. That's still within 2 cells of the cell that holds the vertex.
 
 ## Rules that must always hold
 1. A segment drawn backward has the same cells, in reverse.
@@ -12,6 +13,8 @@
 5. A run's band holds all of its cells, and no narrower band does.
 6. A run can't be extended by the next cell at either end and stay straight.
 7. No run is missed. Every straight stretch of my chain is inside one of the runs.
+8. A cleanly filled rectangle with sides of 20 cells or more has four corners, one at each vertex.
+9. A drawn circle has no corners, and nor does the outline of the filled disc x² + y² ≤ r², for each whole radius up to 200.
 
 ## Other rules
 - Where a segment passes exactly between two cells, it takes the one with the greater x or y. Without diagonal steps, it takes the one with the greater x. So a segment's mirror image can differ at those cells.
@@ -23,4 +26,5 @@
 - A chain of one cell is one run, with the slope (1, 0) and no tangent.
 - A run's slope is that of its narrowest band, which may not be the slope that it was drawn with.
 - An open chain's ends aren't corners. Of two corners that are within half of a straight run of each other, only the sharper is reported.
+- Where two sides are joined by a single step, that's one corner, at the outer of the step's two cells. So a bar that's two cells thick has one corner at each end. If such a corner turns by more than 135°, it gives way to any other that's near, even a less sharp one.
 - Angles are measured from the x axis toward the y axis.

@@ -53,6 +53,13 @@ A *band* with the slope (dx, dy) is the cells for which `0 <= dx * y - dy * x - 
 
 A corner needs enough straight cells on each side to tell it from a curve: about 6 for a right angle, and 12 for half of one. So a very small square has no corners.
 
+Corners also work on an outline that's traced from a filled shape, where a vertex may fall between cells. A cleanly filled rectangle with sides of 20 cells or more has exactly four, at any angle and position, wherever the loop starts and whichever way it goes. An open piece of it has the corner too, given 14 cells on each side.
+- Each turn is within 20° of a right angle, and its sign is the way round that the chain goes.
+- Each corner is within 2 cells of its vertex, in x and in y. Within about 4° of upright, that can rarely be up to 2.08, since a slight tilt either way can give the same cells.
+- The outline of a filled disc x² + y² ≤ r² has no corners, for each whole radius up to 200.
+
+That's all that is promised for traced outlines. A smaller shape may lose corners, and a ragged edge may lose or gain some. A small disc whose center or radius isn't whole may have a few.
+
 The last three calls take time in proportion to the total length of the runs. On a circle of two million cells, each takes about a tenth of a second.
 
 ## What's proved
@@ -72,3 +79,4 @@ These are about calls that return. Some indexes and sums are checked at run time
 - A slope is in lowest terms, and points the way that the chain goes.
 - `Chain.closed` accepts loops, and refuses broken ones.
 - Tangents and corners are estimates. A circle's tangents are within 8° of the true ones at radius 10, 3° at 100 and 1° at 1000. Circles up to radius 200 have no corners, and a turned polygon has one within a cell of each vertex.
+- What's promised above for traced outlines. The rectangles are tried at random, and the discs at every radius.

@@ -1,5 +1,6 @@
 // Estimates where a chain has corners. A cell's two arms are the longest straight runs that end and
-// start at it, and it's a corner if they meet at a sharper angle than a smooth curve would give.
+// start at it, and it's a corner if they meet at a sharper angle than a smooth curve would give. A
+// filled shape's vertex can fall between two cells, so the arms may also be a step apart.
 
 part of chain
 
@@ -7,15 +8,20 @@ part of chain
 // toward the y axis.
 pub data Corner { index: Size, turn: F64 }
 
+// Where two arms meet: at a cell, or at the two ends of a step.
+//
 // A smooth arc can pass for straight while it's within a cell of its chord. Such an arc meets a
 // chord of length n at an angle of up to about 4 / n radians. The extra quarter keeps corners off
-// the smallest circles.
-const smooth_turn = 4.25
+// the smallest circles. A step between the arms lets an arc stray further, so it's allowed more.
+table Joint | smooth_turn: F64 {
+  cell      | 4.25
+  step      | 6.5
+}
 
 // Returns the corners in order. An open chain's ends aren't corners.
 pub fn Chain.corners(self) -> List<Corner> {
   var bends = sharp_bends(self)
-  bends.sort_by(bend => -bend.excess)
+  bends.sort_by(bend => (bend.is_hairpin(), -bend.excess))
 
   // The cells beside a corner bend sharply too, so the sharpest one claims half of each arm.
   var is_claimed = List.filled(@size(), false), corners = List<Corner>()
@@ -33,14 +39,26 @@ pub fn Chain.corners(self) -> List<Corner> {
 }
 
 // A possible corner, with the steps in its arms, and how much of its turn no smooth curve explains.
-type Bend { corner: Corner, behind: Size, ahead: Size, excess: F64 }
+type Bend { corner: Corner, behind: Size, ahead: Size, joint: Joint, excess: F64 }
+
+// Whether the arms are a step apart and double back, by a turn of over 135°. That may be the end of
+// a narrow bar, so it gives way to any corners that the bar has.
+fn Bend.is_hairpin(self) -> Bool { @joint == :step and @corner.turn.abs().to_degrees() > 135.0 }
 
 fn sharp_bends(chain: Chain) -> List<Bend> {
   var bends = List<Bend>()
-  for index, arms in arm_steps(chain) {
+  all = arm_steps(chain)
+  for index, arms in all {
     if arms.behind == 0 or arms.ahead == 0 { continue }
-    bend = bend_at(chain, index, arms)
+    bend = bend_at(chain, index, arms, :cell)
     if bend.excess > 0.0 { bends.push(bend) }
+
+    // A vertex may lie on the next step, if the arms before and after it both stop short of it.
+    next = all[chain.wrapped(index + 1)]
+    if next.behind <= arms.behind and arms.ahead <= next.ahead {
+      blunt = bend_over_step(chain, index, Arms { behind: arms.behind, ahead: next.ahead })
+      if blunt.excess > 0.0 { bends.push(blunt) }
+    }
   }
 
   bends
@@ -61,16 +79,38 @@ fn arm_steps(chain: Chain) -> List<Arms> {
   all
 }
 
-fn bend_at(chain: Chain, index: Size, arms: Arms) -> Bend {
+// Returns the bend between an arm that ends at an index and one that starts at the next. The step
+// between them joins the arm that it's more in line with, so the outer cell is the corner.
+fn bend_over_step(chain: Chain, index: Size, arms: Arms) -> Bend {
+  (from, to) = (chain.cell(index), chain.cell(index + 1))
+  step = from.offset_to(to)
+  behind = chain.cell(index - arms.behind).offset_to(from)
+  ahead = to.offset_to(chain.cell(index + 1 + arms.ahead))
+  if length_along(step, behind) < length_along(step, ahead) {
+    bend_at(chain, index, Arms { ..arms, ahead: arms.ahead + 1 }, :step)
+  } else {
+    bend_at(chain, chain.wrapped(index + 1), Arms { ..arms, behind: arms.behind + 1 }, :step)
+  }
+}
+
+// Returns how far a step goes in an arm's direction.
+fn length_along(step: Offset, arm: Offset) -> F64 {
+  (x, y) = as_floats(arm)
+  (F64(step.dx) * x + F64(step.dy) * y) / (x * x + y * y).sqrt()
+}
+
+fn bend_at(chain: Chain, index: Size, arms: Arms, joint: Joint) -> Bend {
   cell = chain.cell(index)
   (ax, ay) = as_floats(chain.cell(index - arms.behind).offset_to(cell))
   (bx, by) = as_floats(cell.offset_to(chain.cell(index + arms.ahead)))
   turn = (ax * by - ay * bx).atan2(ax * bx + ay * by)
-  smooth = smooth_turn / (ax * ax + ay * ay).sqrt() + smooth_turn / (bx * bx + by * by).sqrt()
+  allowance = joint.smooth_turn
+  smooth = allowance / (ax * ax + ay * ay).sqrt() + allowance / (bx * bx + by * by).sqrt()
   Bend {
     corner: Corner { index, turn },
     behind: arms.behind,
     ahead: arms.ahead,
+    joint,
     excess: turn.abs() - smooth,
   }
 }
