@@ -14,6 +14,19 @@ test "a closed chain may end with its first cell again" {
   expect Chain.closed(triangle).cells == triangle
 }
 
+test "a loop that passes its first cell again keeps every visit" {
+  eight = cells_at([(0, 0), (1, 0), (1, 1), (0, 0), (-1, 0), (-1, -1)])
+  expect Chain.closed(eight).cells == eight
+  expect Chain.closed(eight + [Cell(0, 0)]).cells == eight
+  expect Chain.closed(eight + [Cell(0, 0), Cell(0, 0)]) fails NotANeighbor { index: 0 }
+}
+
+test "a loop's closing step is diagonal only if that's allowed" {
+  triangle = cells_at([(0, 0), (1, 0), (1, 1)])
+  expect Chain.closed(triangle, :four) fails NotANeighbor { index: 0 }
+  expect Chain.closed(triangle + [Cell(0, 0)], :four) fails NotANeighbor { index: 0 }
+}
+
 test "only a closed chain's indexes go round" {
   triangle = cells_at([(0, 0), (1, 0), (1, 1)])
   expect Chain.closed(triangle).cell(-1) == Cell(1, 1)
