@@ -4,8 +4,10 @@ part runs, tangents, corners, proofs/run_laws
 
 import ./band { Band }
 import ./grid { Cell, Connectivity, Offset }
-import ./straight { Strip, band_shows_straight, is_narrowest, is_straight, part_is_straight }
-import ./tracker { Tracker }
+import ./straight {
+  Strip, band_shows_straight, is_heading_of, is_narrowest, is_straight, part_is_straight,
+}
+import ./tracker { Tracker, slope_is_the_heading }
 
 pub type Chain {
   pub readonly cells: List<Cell>,

@@ -31,6 +31,7 @@ pub spec fn Chain.has_run(self, run: Run) -> Bool {
     and @is_longest(run.first, run.last)
     and run.band.connectivity == @connectivity
     and is_narrowest(run.band, @stretch(run.first, run.last))
+    and is_heading_of(run.slope(), @stretch(run.first, run.last))
 }
 
 // Returns every straight run that can't be extended at either end, in order. Each shares at least
@@ -81,8 +82,10 @@ fn run_from(chain: Chain, first: Int) -> Run {
   claim not chain.is_straight_from(first, result.last + 1)
   claim result.band.connectivity == chain.connectivity
   claim is_narrowest(result.band, chain.stretch(first, result.last))
+  claim is_heading_of(result.slope(), chain.stretch(first, result.last))
 
   tracker = follow(chain, first, :forward)
+  proof slope_is_the_heading(tracker)
   Run { first, last: first + tracker.size - 1, band: tracker.band() }
 }
 

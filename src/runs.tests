@@ -30,6 +30,13 @@ test "the shortest chains" {
   expect ends(Chain.closed(cells_at([(0, 0), (1, 0)]))) == [(0, 1), (1, 2)]
 }
 
+test "a lone cell's run has the slope (1, 0)" {
+  connectivity = each(Connectivity.all)
+  for chain in [Chain.open([highest], connectivity), Chain.closed([highest], connectivity)] {
+    expect chain.runs().map(run => (run.size(), run.slope())) == [(1, Offset { dx: 1, dy: 0 })]
+  }
+}
+
 test "every short segment is one run" {
   connectivity = each(Connectivity.all)
   for to in square(25) {

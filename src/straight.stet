@@ -26,6 +26,14 @@ pub spec fn needs_width(cells: [Cell], connectivity: Connectivity, width: Int) -
   }
 }
 
+// Whether a slope is in lowest terms, and each cell is further along it than all of the earlier
+// ones.
+pub spec fn is_heading_of(slope: Offset, cells: [Cell]) -> Bool {
+  slope.dx.gcd(slope.dy) == 1 and every j in 0..cells.size {
+    every i in 0..j { dot(vector(slope), between(cells[i], cells[j])) > 0 }
+  }
+}
+
 // A band whose numbers can be of any size.
 pub spec data Strip { slope: Vector, low: Int }
 
@@ -50,6 +58,8 @@ pub spec fn between(from: Cell, to: Cell) -> Vector {
 }
 
 pub spec fn cross(a: Vector, b: Vector) -> Int { a.x * b.y - a.y * b.x }
+
+pub spec fn dot(a: Vector, b: Vector) -> Int { a.x * b.x + a.y * b.y }
 
 pub spec fn norm(v: Vector, connectivity: Connectivity) -> Int {
   if connectivity == :four { v.x.abs() + v.y.abs() } else { max(v.x.abs(), v.y.abs()) }

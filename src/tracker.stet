@@ -1,13 +1,13 @@
 // Follows a chain one cell at a time, and keeps the narrowest band that holds it. The method is
 // Debled-Rennesson and Reveillès's, from "A linear algorithm for segmentation of digital curves".
 
-part proofs/tracker_laws
+part proofs/tracker_laws, proofs/slope_laws
 
 import ./band { Band, band_from }
 import ./grid { Cell, Connectivity, Offset }
 import ./straight {
-  Strip, Vector, band_shows_straight, between, bulge_needs_width, cross, is_direct, is_narrowest,
-  is_straight, needs_width, norm, progress, three_vectors, vector,
+  Strip, Vector, band_shows_straight, between, bulge_needs_width, cross, dot, is_direct,
+  is_heading_of, is_narrowest, is_straight, needs_width, norm, progress, three_vectors, vector,
 }
 
 // A straight chain, of which only a few cells are stored.
@@ -20,7 +20,7 @@ pub type Tracker {
 }
   claim @size == @cells.size and @size >= 1 and @first == @cells[0] and @last == @cells[@size - 1]
   claim is_direct(@cells, @band().connectivity) and is_narrowest(@band(), @cells)
-  claim @size == 1 or is_snug(@fit, @cells)
+  claim if @size == 1 { @band().slope == Offset { dx: 1, dy: 0 } } else { is_snug(@fit, @cells) }
 
 // One cell has no direction, so until there's a second, the slope is (1, 0).
 pub fn Tracker.new(first: Cell, connectivity: Connectivity = :eight) -> Tracker {
