@@ -4,6 +4,7 @@ part proofs/circle_laws
 
 import ./clip { Rect, Span, is_onward, keeps_heading, span_is_what_shows, visible_span }
 import ./grid { Cell, Connectivity, Offset, max_coordinate, min_coordinate }
+import ./straight { Vector, between, vector }
 
 pub type Radius = Int where 0 <= it <= max_coordinate
 

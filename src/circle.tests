@@ -55,6 +55,29 @@ test "every small circle has each cell that the true one crosses, once, in a clo
   }
 }
 
+// The textbook midpoint algorithm, which steps through one octant and mirrors it.
+fn midpoint_circle(radius: Int) -> Set<Cell> {
+  var cells = Set<Cell>(), x = radius, y = 0, decision = 1 - radius
+  while y <= x {
+    for (a, b) in [(x, y), (y, x)] { cells.extend(cells_at([(a, b), (-a, b), (a, -b), (-a, -b)])) }
+    y += 1
+    if decision < 0 {
+      decision += 2 * y + 1
+    } else {
+      x -= 1
+      decision += 2 * (y - x) + 1
+    }
+  }
+
+  cells
+}
+
+test "with diagonal steps, a circle has the textbook algorithm's cells" {
+  for radius in 0..=150 {
+    expect Set.of(Circle(origin, radius).cells().list()) == midpoint_circle(radius)
+  }
+}
+
 fn check_cell(circle: Circle, index: Int) {
   cell = circle.cell(index.floor_mod(circle.size()))
   next = circle.cell((index + 1).floor_mod(circle.size()))

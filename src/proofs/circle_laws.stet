@@ -18,16 +18,60 @@ pub proof fn is_a_closed_chain(circle: Circle, index: Int) {
   arc_joins_the_axes(circle)
 }
 
-// The true circle passes through every cell.
+// The true circle passes through every cell. With diagonal steps, each is a midpoint cell.
 pub proof fn follows_the_circle(circle: Circle, index: Int) {
   require 0 <= index < circle.size()
 
   spec cell = circle.cell(index)
-  claim crosses_square(
-    circle.radius,
-    (cell.x - circle.center.x).abs(),
-    (cell.y - circle.center.y).abs(),
-  )
+  spec (x, y) = ((cell.x - circle.center.x).abs(), (cell.y - circle.center.y).abs())
+  claim crosses_square(circle.radius, x, y) and belongs(circle.radius, x, y, circle.connectivity)
+
+  prove belongs(circle.radius, x, y, circle.connectivity) by {
+    is_drawn_in_order(circle, index)
+    has_just_its_own_cells(circle, cell)
+  }
+
+  own_cell_is_crossed(circle.radius, x, y, circle.connectivity)
+}
+
+// No cell is left out, and there are no others.
+pub proof fn has_just_its_own_cells(circle: Circle, cell: Cell) {
+  spec (x, y) = ((cell.x - circle.center.x).abs(), (cell.y - circle.center.y).abs())
+  claim circle.drawn().has(cell) == belongs(circle.radius, x, y, circle.connectivity)
+
+  prove every quadrant in 0..4 {
+    if circle.arc(quadrant).has(cell) { belongs(circle.radius, x, y, circle.connectivity) }
+  } by {
+    if circle.arc(quadrant).find(cell) is some(step) { arc_stays_on_the_circle(circle, step) }
+  }
+
+  if belongs(circle.radius, x, y, circle.connectivity) {
+    only_the_ends_are_on_an_axis(circle.radius, x, y, circle.connectivity)
+    quadrant = quadrant_of(between(circle.center, cell))
+    (dx, dy) = if quadrant % 2 == 0 { (x, y) } else { (y, x) }
+    arc_misses_no_cell(circle, dx, dy)
+    arc_joins_the_axes(circle)
+    prove circle.arc(quadrant)[step_to(circle, dx, dy)] == cell
+  }
+}
+
+// Whether a circle should have the cell that's (x, y) from its center, where neither is negative.
+// With diagonal steps, it's the midpoint rule: in the direction in which the cell is further from
+// the center, the true circle passes between the middles of its two sides.
+spec fn belongs(radius: Int, x: Int, y: Int, connectivity: Connectivity) -> Bool {
+  (near, far) = (min(x, y), max(x, y))
+  match connectivity {
+    :four => crosses_square(radius, x, y)
+    :eight => square_of(2 * near) + square_of(max(2 * far - 1, 0)) <= square_of(2 * radius)
+      and square_of(2 * radius) < square_of(2 * near) + square_of(2 * far + 1)
+  }
+}
+
+// A quadrant has the axis that it starts from, and the first one has the center too.
+spec fn quadrant_of(v: Vector) -> Quadrant {
+  if v.x <= 0 and v.y > 0 { return 1 }
+  if v.x < 0 and v.y <= 0 { return 2 }
+  if v.x >= 0 and v.y < 0 { 3 } else { 0 }
 }
 
 // Whether the square around (x, y), where neither is negative, has a point inside the true circle
@@ -49,11 +93,14 @@ spec fn is_height(y: Int, radius: Int, x: Int) -> Bool {
     and radius * radius - x * x <= y * y + y
 }
 
-// With diagonal steps, the two halves of a quadrant meet on the diagonal or across it.
+// With diagonal steps, the two halves of a quadrant meet on the diagonal, or step across it if it
+// has none of the circle's cells.
 spec fn is_quarter(steps: Int, radius: Int, connectivity: Connectivity) -> Bool {
   match connectivity {
     :four => steps == 2 * radius
-    :eight => steps <= 2 * radius and is_height(steps - steps / 2, radius, steps / 2)
+    :eight => steps <= 2 * radius
+      and is_height(steps - steps / 2, radius, steps / 2)
+      and not is_height(steps / 2 + 1, radius, steps / 2 + 1)
   }
 }
 
@@ -132,4 +179,80 @@ proof fn goes_one_way(circle: Circle, quadrant: Quadrant) {
 proof fn height_is_unique(radius: Int, x: Int, y: Int, other_y: Int) {
   require is_height(y, radius, x), is_height(other_y, radius, x)
   claim y == other_y
+}
+
+proof fn own_cell_is_crossed(radius: Int, x: Int, y: Int, connectivity: Connectivity) {
+  require x >= 0, y >= 0, belongs(radius, x, y, connectivity)
+  claim crosses_square(radius, x, y)
+}
+
+proof fn midpoint_rule_gives_the_height(radius: Int, x: Int, y: Int) {
+  require radius >= 0, x >= 0, y >= 0
+  claim belongs(radius, x, y, :eight) == is_height(max(x, y), radius, min(x, y))
+}
+
+proof fn height_never_rises(radius: Int, x: Int, y: Int, later_x: Int, later_y: Int) {
+  require is_height(y, radius, x), is_height(later_y, radius, later_x), 0 <= x <= later_x
+  claim later_y <= y
+}
+
+proof fn only_the_ends_are_on_an_axis(radius: Int, x: Int, y: Int, connectivity: Connectivity) {
+  require radius >= 0, x >= 0, y >= 0, belongs(radius, x, y, connectivity)
+  claim x <= radius and y <= radius and (x > 0 or y == radius) and (y > 0 or x == radius)
+}
+
+proof fn arc_stays_on_the_circle(circle: Circle, step: Int) {
+  require 0 <= step <= circle.quarter
+
+  spec offset = circle.arc_offset(step)
+  claim belongs(circle.radius, offset.dx, offset.dy, circle.connectivity)
+
+  if circle.connectivity == :eight {
+    (radius, quarter) = (circle.radius, circle.quarter)
+    column = min(step, quarter - step)
+    height_never_rises(radius, column, height(radius, column), quarter / 2, quarter - quarter / 2)
+    midpoint_rule_gives_the_height(radius, offset.dx, offset.dy)
+  }
+}
+
+// The step at which the first quadrant reaches one of its cells.
+spec fn step_to(circle: Circle, x: Int, y: Int) -> Int {
+  match circle.connectivity {
+    :four => circle.radius - x + y
+    :eight => if y <= x { y } else { circle.quarter - x }
+  }
+}
+
+proof fn arc_misses_no_cell(circle: Circle, x: Int, y: Int) {
+  require x >= 0, y >= 0, belongs(circle.radius, x, y, circle.connectivity)
+
+  spec step = step_to(circle, x, y)
+  claim 0 <= step <= circle.quarter and vector(circle.arc_offset(step)) == Vector { x, y }
+
+  (radius, quarter) = (circle.radius, circle.quarter)
+  only_the_ends_are_on_an_axis(radius, x, y, circle.connectivity)
+  if circle.connectivity == :four {
+    drawn = circle.arc_offset(step)
+    diagonal_is_crossed_once(radius, x, y, drawn.dx, drawn.dy)
+  } else {
+    (near, far) = (min(x, y), max(x, y))
+    midpoint_rule_gives_the_height(radius, x, y)
+    octant_ends_at_the_diagonal(radius, quarter, near, far)
+    height_is_unique(radius, near, far, height(radius, near))
+  }
+}
+
+proof fn diagonal_is_crossed_once(radius: Int, ax: Int, ay: Int, bx: Int, by: Int) {
+  require ax >= 0, ay >= 0, bx >= 0, by >= 0, bx - by == ax - ay
+  require crosses_square(radius, ax, ay), crosses_square(radius, bx, by)
+  claim ax == bx
+}
+
+proof fn octant_ends_at_the_diagonal(radius: Int, quarter: Int, x: Int, y: Int) {
+  require quarter >= 0, is_quarter(quarter, radius, :eight), 0 <= x <= y, is_height(y, radius, x)
+  claim if x == y { 2 * x <= quarter } else { 2 * x < quarter }
+
+  if 2 * x >= quarter {
+    height_never_rises(radius, quarter / 2, quarter - quarter / 2, x, y)
+  }
 }
