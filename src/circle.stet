@@ -1,10 +1,10 @@
 // The cells of a circle. One quadrant is worked out, and the others are turned copies of it.
 
-part proofs/circle_laws
+part proofs/circle_laws, proofs/winding_laws
 
 import ./clip { Rect, Span, is_onward, keeps_heading, span_is_what_shows, visible_span }
 import ./grid { Cell, Connectivity, Offset, max_coordinate, min_coordinate }
-import ./straight { Vector, between, vector }
+import ./straight { Vector, between, cross, vector }
 
 pub type Radius = Int where 0 <= it <= max_coordinate
 
