@@ -1,6 +1,6 @@
 // A chain of neighboring cells, such as a stroke or a shape's outline.
 
-part runs, tangents, corners, proofs/run_laws
+part runs, tangents, corners, proofs/run_laws, proofs/cover_laws
 
 import ./band { Band }
 import ./grid { Cell, Connectivity, Offset }
