@@ -31,6 +31,7 @@ pub NotANeighbor is Shown {
 pub fn Chain.open(take cells: List<Cell>, connectivity: Connectivity = :eight) -> Chain
     fails NotANeighbor {
   claim succeeds == is_linked(old cells, connectivity)
+  claim never panics
   claim if succeeds {
     result.cells == old cells and result.connectivity == connectivity and not result.is_closed
   }
@@ -48,6 +49,7 @@ pub fn Chain.closed(take cells: List<Cell>, connectivity: Connectivity = :eight)
   spec repeats_first = given.size >= 2 and given.first() == given.last()
   spec kept = if repeats_first { given[..given.size - 1] } else { given }
   claim succeeds == is_loop(kept, connectivity)
+  claim never panics
   claim if succeeds {
     result.cells == kept and result.connectivity == connectivity and result.is_closed
   }

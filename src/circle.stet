@@ -35,6 +35,8 @@ pub fn Circle.new(center: Cell, radius: Int, connectivity: Connectivity = :eight
     result.center == center and result.radius == radius and result.connectivity == connectivity
   }
 
+  claim never panics
+
   if radius < 0 { fail :negative_radius }
   if radius > room_around(center) { fail :off_the_grid }
   Circle { center, radius, connectivity, quarter: quarter_steps(radius, connectivity) }
@@ -52,6 +54,7 @@ pub fn Circle.size(self) -> Int {
 // Returns the cell that's `index` steps from the start, in constant time.
 pub fn Circle.cell(self, index: Int) -> Cell {
   require 0 <= index < @size()
+  claim never panics
 
   if @radius == 0 { @center } else { @quadrant_cell(index / @quarter, index % @quarter) }
 }
@@ -62,6 +65,7 @@ pub spec fn Circle.drawn(self) -> List<Cell> { @arc(0) + @arc(1) + @arc(2) + @ar
 // Yields each cell once, starting at the greatest x and setting off toward greater y.
 pub fn Circle.cells(self) -> CircleCells {
   claim result.remaining() == @drawn()
+  claim never panics
 
   CircleCells { circle: self, spans: each_quadrant(q => Span { start: 0, end: @quadrant_size(q) }) }
 }
@@ -69,6 +73,7 @@ pub fn Circle.cells(self) -> CircleCells {
 // Yields those of `cells()` that are in the rectangle. The others take almost no time.
 pub fn Circle.cells_in(self, rect: Rect) -> CircleCells {
   claim result.remaining() == @drawn().filter(cell => rect.holds(cell))
+  claim never panics
 
   CircleCells { circle: self, spans: each_quadrant(q => @visible_steps(q, rect)) }
 }
@@ -87,6 +92,8 @@ pub CircleCells is Iterator {
       some(cell) => (old self).remaining() == [cell] + @remaining()
       none => (old self).remaining().is_empty() and @remaining().is_empty()
     }
+
+    claim never panics
 
     for quadrant in 0..4 {
       step = @spans[quadrant].start

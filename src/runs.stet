@@ -46,6 +46,7 @@ pub fn Chain.runs(self) -> List<Run> {
   }
 
   claim terminates
+  claim never panics
 
   var runs = List<Run>()
   if @size() == 0 { return runs }
@@ -57,6 +58,9 @@ pub fn Chain.runs(self) -> List<Run> {
   while @has_index(next) {
     invariant -1 <= previous < next and previous < @size() and not @is_straight_from(previous, next)
     invariant every run in runs { @has_run(run) and run.first <= previous }
+
+    // A loop's indexes stay far from overflowing.
+    invariant next <= @size() + (1 << 56)
 
     // No run that ends before `next` has been missed.
     invariant lists_all_before(self, runs, next)
@@ -78,6 +82,7 @@ pub fn Chain.runs(self) -> List<Run> {
 // Returns the longest straight run that starts at an index.
 fn run_from(chain: Chain, first: Int) -> Run {
   require chain.has_index(first)
+  proved require is_far_from_overflow(first)
   claim result.first == first and chain.is_straight_from(first, result.last)
   claim not chain.is_straight_from(first, result.last + 1)
   claim result.band.connectivity == chain.connectivity
@@ -92,6 +97,7 @@ fn run_from(chain: Chain, first: Int) -> Run {
 // Returns the start of the longest straight run that ends at an index.
 fn earliest_start(chain: Chain, last: Int) -> Int {
   require chain.has_index(last)
+  proved require is_far_from_overflow(last)
   claim chain.is_straight_from(result, last) and not chain.is_straight_from(result - 1, last)
 
   size = follow(chain, last, :backward).size
@@ -110,6 +116,8 @@ table Way  | step: Int {
 // Follows the chain from an index for as long as it's straight.
 fn follow(chain: Chain, start: Int, way: Way) -> Tracker {
   require chain.has_index(start)
+  proved require is_far_from_overflow(start)
+  claim never panics
   claim result.band().connectivity == chain.connectivity
   claim result.cells == chain.walk(start, way, result.size)
     and is_straight(result.cells, chain.connectivity)

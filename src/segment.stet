@@ -36,6 +36,7 @@ pub spec fn Segment.drawn(self) -> List<Cell> {
 // Yields the cells in order, from `from` to `to`.
 pub fn Segment.cells(self) -> SegmentCells {
   claim result.remaining() == @drawn()
+  claim never panics
 
   @cells_of(Span { start: 0, end: @size() })
 }
@@ -43,6 +44,7 @@ pub fn Segment.cells(self) -> SegmentCells {
 // Yields those of `cells()` that are in the rectangle. The others take almost no time.
 pub fn Segment.cells_in(self, rect: Rect) -> SegmentCells {
   claim result.remaining() == @drawn().filter(cell => rect.holds(cell))
+  claim never panics
 
   heading = @from.offset_to(@to)
   span = visible_span(rect, heading, @size(), i => @cell(i))
@@ -84,6 +86,8 @@ pub SegmentCells is Iterator {
       some(cell) => (old self).remaining() == [cell] + @remaining() and @left < old @left
       none => (old self).remaining().is_empty() and @remaining().is_empty()
     }
+
+    claim never panics
 
     if @left == 0 { return none }
     cell = Cell(@x.value, @y.value)

@@ -25,6 +25,7 @@ pub type Tracker {
 // One cell has no direction, so until there's a second, the slope is (1, 0).
 pub fn Tracker.new(first: Cell, connectivity: Connectivity = :eight) -> Tracker {
   claim result.cells == [first] and result.band().connectivity == connectivity
+  claim never panics
 
   edge = Edge { first, last: first }
   fit = Fit(edge, edge, Offset { dx: 1, dy: 0 }, connectivity)
@@ -42,6 +43,7 @@ pub fn Tracker.push(edit self, cell: Cell) -> Bool {
   claim result == is_straight(longer, (old self).band().connectivity)
   claim if result { @cells == longer } else { identical(self, old self) }
   claim @band().connectivity == (old self).band().connectivity
+  claim never panics
 
   connectivity = @band().connectivity
   proof onward_is_direct(@cells, cell, connectivity)

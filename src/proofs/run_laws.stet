@@ -28,6 +28,9 @@ spec fn moved(start: Int, way: Way, steps: Int) -> Int {
   if way == :forward { start + steps } else { start - steps }
 }
 
+// A tracker has fewer than 2^56 cells, so it can follow a loop either way from such an index.
+spec fn is_far_from_overflow(index: Int) -> Bool { index.abs() <= 1 << 58 }
+
 pub spec fn is_listed(runs: [Run], first: Int, last: Int) -> Bool {
   any run in runs { run.first == first and run.last == last }
 }
