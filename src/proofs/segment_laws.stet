@@ -46,6 +46,23 @@ pub proof fn follows_the_line(segment: Segment, index: Int) {
   counts_its_steps(segment, index)
 }
 
+// Of the cells that are as many steps along, a segment takes the one nearest to the true line. A
+// tie goes to the greater x or y, and to the greater x without diagonal steps.
+pub proof fn takes_the_nearest_cell(segment: Segment, index: Int, other: Cell) {
+  spec cell = segment.cell(index)
+
+  require 0 < index < segment.size(), is_steps_away(segment, other, index)
+
+  claim deviation(segment, cell).abs() <= deviation(segment, other).abs()
+  claim if deviation(segment, cell).abs() == deviation(segment, other).abs() {
+    cell.x >= other.x and (cell.y >= other.y or segment.connectivity == :four)
+  }
+
+  counts_its_steps(segment, index)
+  deviation_is_in_its_margin(segment, index)
+  rival_is_no_nearer(segment, index, cell, other)
+}
+
 pub proof fn is_drawn_straight(segment: Segment) {
   claim is_straight(segment.drawn(), segment.connectivity)
 
@@ -86,9 +103,66 @@ proof fn stays_in_its_strip(segment: Segment, index: Int) {
   require 0 <= index < segment.size()
   claim strip_of(segment).holds(segment.cell(index), segment.connectivity)
 
-  counts_its_steps(segment, index)
   if segment.from != segment.to {
-    prove 0 <= deviation(segment, segment.cell(index)) + margin(segment) < segment.size() - 1
+    deviation_is_in_its_margin(segment, index)
+    margin_is_the_strip(segment, segment.cell(index))
+  }
+}
+
+proof fn margin_is_the_strip(segment: Segment, cell: Cell) {
+  require is_in_margin(segment, cell)
+  claim strip_of(segment).holds(cell, segment.connectivity)
+}
+
+spec fn is_in_margin(segment: Segment, cell: Cell) -> Bool {
+  0 <= deviation(segment, cell) + margin(segment) < segment.size() - 1
+}
+
+proof fn deviation_is_in_its_margin(segment: Segment, index: Int) {
+  require 0 <= index < segment.size(), segment.from != segment.to
+  claim is_in_margin(segment, segment.cell(index))
+
+  counts_its_steps(segment, index)
+  rounded_is_in_its_margin(segment, index, segment.cell(index))
+}
+
+proof fn rounded_is_in_its_margin(segment: Segment, index: Int, cell: Cell) {
+  spec (slope, offset) = (between(segment.from, segment.to), between(segment.from, cell))
+
+  require segment.from != segment.to, is_steps_away(segment, cell, index)
+  require is_rounded(offset.x, slope.x, segment.size() - 1, :up, index)
+  require is_rounded(offset.y, slope.y, segment.size() - 1, segment.y_tie(), index)
+
+  claim is_in_margin(segment, cell)
+}
+
+// Cells that are as many steps along are whole widths apart.
+proof fn rival_is_no_nearer(segment: Segment, index: Int, cell: Cell, other: Cell) {
+  require is_steps_away(segment, cell, index), is_steps_away(segment, other, index)
+  require is_in_margin(segment, cell)
+  claim deviation(segment, cell).abs() <= deviation(segment, other).abs()
+  claim if deviation(segment, cell).abs() == deviation(segment, other).abs() {
+    cell.x >= other.x and (cell.y >= other.y or segment.connectivity == :four)
+  }
+
+  (slope, shift) = (between(segment.from, segment.to), between(cell, other))
+  rounds_y = segment.connectivity == :eight and slope.x.abs() >= slope.y.abs()
+  widths = if rounds_y {
+    if slope.x > 0 { shift.y } else { -shift.y }
+  } else {
+    if slope.y < 0 { shift.x } else { -shift.x }
+  }
+
+  prove deviation(segment, other) == deviation(segment, cell) + cross(slope, shift)
+  prove cross(slope, shift) == widths * (segment.size() - 1)
+  only_a_half_ties(deviation(segment, cell), deviation(segment, other), widths, segment.size() - 1)
+}
+
+proof fn only_a_half_ties(near: Int, far: Int, widths: Int, width: Int) {
+  require width > 0, 2 * near.abs() <= width, far == near + widths * width
+  claim near.abs() <= far.abs()
+  claim if near.abs() == far.abs() {
+    widths == 0 or (widths == 1 and 2 * near == -width) or (widths == -1 and 2 * near == width)
   }
 }
 
