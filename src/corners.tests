@@ -273,3 +273,74 @@ test "a filled wedge has a corner at its sharp tip, however it's turned" {
     for vertex in vertices { expect found.any(cell => distance(cell, vertex) <= 5.0) }
   }
 }
+
+// Returns a cell's image under one of the grid's eight turns and reflections.
+fn image(cell: Cell, symmetry: Int) -> Cell {
+  (x, y) = if symmetry < 4 { (cell.x, cell.y) } else { (cell.y, cell.x) }
+  cells_at([(x, y), (-y, x), (-x, -y), (y, -x)])[symmetry % 4]
+}
+
+// Expects a stroke to have just these corners, each given as its x, its y and its turn to a tenth
+// of a degree. That has to hold however the stroke is turned or mirrored, and from either end.
+fn expect_exactly(points: [(Int, Int)], connectivity: Connectivity, expected: [(Int, Int, F64)]) {
+  for symmetry in 0..8 {
+    cells = polyline(points, connectivity).map(cell => image(cell, symmetry))
+    for is_forward in [true, false] {
+      chain = Chain.open(if is_forward { cells } else { cells.reversed() }, connectivity)
+      sign = if is_forward == (symmetry < 4) { 1.0 } else { -1.0 }
+      found = chain.corners().map(corner => {
+        (chain.cell(corner.index), (sign * corner.turn.to_degrees() * 10.0).round() / 10.0)
+      })
+
+      wanted = expected.map(((x, y, degrees)) => (image(Cell(x, y), symmetry), degrees))
+      expect found == if is_forward { wanted } else { wanted.reversed() }
+    }
+  }
+}
+
+// The step is from (0, 0) to (1, 1). The second side leans back, so (1, 1) sticks out further.
+test "two sides that are joined by a step have one corner, at the step's outer cell" {
+  length = each(15, 40, 120)
+  lean = each(5, 10, 20, 30)
+  turn = (40.0).atan2(F64(-lean)) - (1.0).atan2(F64(length + 1))
+  degrees = (turn.to_degrees() * 10.0).round() / 10.0
+  expect_exactly([(-length, 0), (0, 0), (1, 1), (1 - lean, 41)], :eight, [(1, 1, degrees)])
+}
+
+// The vertex (4.6, 23.1) is over the step from (5, 22) to (4, 22).
+test "so does a filled square whose vertices fall between cells" {
+  cells = tilted_outline(3, 2, 60, 60)
+  outer = cells_at([(5, 22), (-22, 5), (-5, -22), (22, -5)])
+  expect corner_cells(Chain.closed(cells)) == outer
+  expect corner_cells(Chain.closed(cells.reversed())) == outer.reversed()
+}
+
+test "a bar that's two cells thick has one corner at each end, wherever its loop starts" {
+  connectivity = each(Connectivity.all)
+  way = each(1, -1)
+  for length in [5, 6, 7, 8, 12, 30, 100] {
+    points = [(0, 0), (length, 0), (length, 1), (0, 1), (0, 0)]
+    bar = Chain.closed(polyline(points, connectivity), connectivity)
+    for start in 0..bar.size() {
+      cells = List.filled_by(bar.size(), i => image(bar.cell(start + way * i), start % 8))
+      corners = Chain.closed(cells, connectivity).corners()
+      expect corners.map(corner => Int(bar.cell(start + way * corner.index).x)).sorted()
+        == [0, length]
+      expect corners.all(corner => corner.turn.abs().to_degrees() > 165.0)
+    }
+  }
+}
+
+// In each stroke, the sharpest bend is over a step, at (0, 0). A gentler one is at the next cell.
+test "a corner over a step gives way to a gentler one only if it turns by more than 135°" {
+  expect_exactly([(-18, -1), (0, 0), (0, -2), (-14, -16)], :four, [(0, 0, -134.4)])
+  expect_exactly([(-30, -6), (0, 0), (0, 2), (-17, 10)], :four, [(0, 0, 135.0)])
+
+  // These turn by 135.2° and 135.8° there.
+  expect_exactly([(-21, -2), (0, 0), (0, -3), (-20, -21)], :four, [(0, -1, -121.0)])
+  expect_exactly([(-24, -4), (0, 0), (0, 2), (-26, 16)], :four, [(0, 1, 132.4)])
+}
+
+test "a corner whose sides meet at a cell doesn't give way, however far it turns" {
+  expect_exactly([(-12, -17), (0, 0), (4, 3), (-1, -24)], :four, [(4, 3, -148.5)])
+}
