@@ -25,6 +25,6 @@
 - A chain may be empty, cross itself or turn back. A closed chain may be given with its first cell again at the end, and that copy is dropped.
 - A chain of one cell is one run, with the slope (1, 0) and no tangent.
 - A run's slope is that of its narrowest band, which may not be the slope that it was drawn with.
-- An open chain's ends aren't corners. Of two corners that are within half of a straight run of each other, only the sharper is reported.
+- An open chain's ends aren't corners. Of two corners that are within half of a straight run of each other, only the sharper is reported. That run is either corner's side: the longest straight stretch that starts or ends at it. The sharper corner is the one whose turn is further beyond that of a smooth curve with such sides, so it may turn a little less.
 - Where two sides are joined by a single step, that's one corner, at the outer of the step's two cells. So a bar that's two cells thick has one corner at each end. If such a corner turns by more than 135°, it gives way to any other that's near, even a less sharp one.
 - Angles are measured from the x axis toward the y axis.

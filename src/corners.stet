@@ -23,23 +23,37 @@ pub fn Chain.corners(self) -> List<Corner> {
   var bends = sharp_bends(self)
   bends.sort_by(bend => (bend.is_hairpin(), -bend.excess))
 
-  // The cells beside a corner bend sharply too, so the sharpest one claims half of each arm.
-  var is_claimed = List.filled(@size(), false), corners = List<Corner>()
+  // The cells beside a corner bend sharply too, so the sharpest one claims half of each arm. A
+  // later bend's arms may be longer, so it can be near a corner that didn't claim it.
+  var marks = List.filled(@size(), Mark.free), corners = List<Corner>()
   for bend in bends {
     index = bend.corner.index
-    if is_claimed[index] { continue }
+    if marks[index] != :free or is_near_a_corner(self, marks, bend) { continue }
     corners.push(bend.corner)
-    for near in index - bend.behind / 2..=index + bend.ahead / 2 {
-      is_claimed[@wrapped(near)] = true
-    }
+    for near in bend.first_near()..=bend.last_near() { marks[@wrapped(near)] = :claimed }
+    marks[index] = :corner
   }
 
   corners.sort_by(corner => corner.index)
   corners
 }
 
+type Mark = free | claimed | corner
+
+fn is_near_a_corner(chain: Chain, marks: [Mark], bend: Bend) -> Bool {
+  for near in bend.first_near()..=bend.last_near() {
+    if marks[chain.wrapped(near)] == :corner { return true }
+  }
+
+  false
+}
+
 // A possible corner, with the steps in its arms, and how much of its turn no smooth curve explains.
 type Bend { corner: Corner, behind: Size, ahead: Size, joint: Joint, excess: F64 }
+
+// The cells that are near a bend are those in the nearer half of each arm.
+fn Bend.first_near(self) -> Int { @corner.index - @behind / 2 }
+fn Bend.last_near(self) -> Int { @corner.index + @ahead / 2 }
 
 // Whether the arms are a step apart and double back, by a turn of over 135°. That may be the end of
 // a narrow bar, so it gives way to any corners that the bar has.

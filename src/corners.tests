@@ -4,6 +4,7 @@ import ./chain { Chain, Corner }
 import ./circle { Circle }
 import ./grid { Cell, Connectivity }
 import ./helpers { Near, cells_at, outline, polyline }
+import ./model { narrowest_width }
 
 fn corner_cells(chain: Chain) -> List<Cell> {
   chain.corners().map(corner => chain.cells[corner.index])
@@ -343,4 +344,61 @@ test "a corner over a step gives way to a gentler one only if it turns by more t
 
 test "a corner whose sides meet at a cell doesn't give way, however far it turns" {
   expect_exactly([(-12, -17), (0, 0), (4, 3), (-1, -24)], :four, [(4, 3, -148.5)])
+}
+
+// The stroke turns by 75.9° at (3, -1), but its shorter side there makes that less sharp.
+test "the sharper corner is the one that a smooth curve explains less of" {
+  expect_exactly([(-18, -8), (0, 0), (4, -1), (18, 27)], :four, [(4, -1, 74.7)])
+}
+
+test "two corners are both reported if they're just over half of a side apart" {
+  // They're 4 steps apart, and each has a side of 6 steps that passes the other.
+  expect_exactly([(-31, -11), (0, 0), (3, -3), (-1, -22)], :four, [(1, 0, -82.4), (3, -2, -74.7)])
+
+  // Here (2, -1) is 2 steps on, and the sides have 5.
+  expect_exactly([(-22, -5), (0, 0), (2, -1), (-3, -29)], :four, [(1, 0, -88.2)])
+}
+
+test "a corner gives way if it's within half of a sharper one's side" {
+  // (0, 3) is 3 steps on. Its side has only 5 steps, but that of (0, 0) has 8.
+  expect_exactly([(-12, -4), (0, 0), (0, 3), (-21, 16)], :four, [(0, 0, 102.5)])
+}
+
+test "it also gives way to one that's within half of its own side" {
+  // (2, 4) is 4 steps on. Its side has 9 steps, though that of (1, 1) has only 7.
+  expect_exactly([(-21, -11), (0, 0), (2, 4), (-2, 28)], :four, [(1, 1, 51.9)])
+
+  // The hairpin at (0, -2) is 2 steps on. Its side has 6 steps, though that of (0, 0) has only 3.
+  expect_exactly([(-32, -4), (0, 0), (0, -2), (-10, 0)], :four, [(0, 0, -123.7)])
+}
+
+// Returns the steps in the longest straight stretch that leaves an index one way, by the model.
+fn side_steps(chain: Chain, index: Int, way: Int) -> Int {
+  var cells: List<Cell> = [chain.cell(index)]
+  while chain.has_index(index + way * cells.size) {
+    cells.push(chain.cell(index + way * cells.size))
+    if narrowest_width(cells, chain.connectivity) is none { return cells.size - 2 }
+  }
+
+  cells.size - 1
+}
+
+test "no corner of a scribble is within half of another's side, even across a loop's end" (
+  seed: Int,
+) {
+  var rng = random.new(seed)
+  points: List<(Int, Int)> = List.filled_by(12, _ => (rng.below(25), rng.below(25)))
+  for connectivity in Connectivity.all {
+    cells = polyline(points + [points[0]], connectivity)
+    for chain in [Chain.open(cells, connectivity), Chain.closed(cells, connectivity)] {
+      indexes = chain.corners().map(corner => Int(corner.index))
+      for index in indexes {
+        for way in [1, -1] {
+          for steps in 1..=side_steps(chain, index, way) / 2 {
+            expect not indexes.has((index + way * steps).floor_mod(chain.size()))
+          }
+        }
+      }
+    }
+  }
 }
