@@ -20,6 +20,13 @@ table Joint | smooth_turn: F64 {
 
 // Returns the corners in order. An open chain's ends aren't corners.
 pub fn Chain.corners(self) -> List<Corner> {
+  claim every corner in result {
+    corner.index < @size() and (@is_closed or 0 < corner.index < @size() - 1)
+  }
+
+  claim every i in 1..result.size { result[i - 1].index < result[i].index }
+  claim never panics
+
   var bends = sharp_bends(self)
   bends.sort_by(bend => (bend.is_hairpin(), -bend.excess))
 
@@ -27,6 +34,17 @@ pub fn Chain.corners(self) -> List<Corner> {
   // later bend's arms may be longer, so it can be near a corner that didn't claim it.
   var marks = List.filled(@size(), Mark.free), corners = List<Corner>()
   for bend in bends {
+    invariant marks.size == @size()
+    invariant every corner in corners {
+      corner.index < @size()
+        and marks[corner.index] != :free
+        and (@is_closed or 0 < corner.index < @size() - 1)
+    }
+
+    invariant every j in 0..corners.size {
+      every i in 0..j { corners[i].index != corners[j].index }
+    }
+
     index = bend.corner.index
     if marks[index] != :free or is_near_a_corner(self, marks, bend) { continue }
     corners.push(bend.corner)
@@ -60,6 +78,9 @@ fn Bend.last_near(self) -> Int { @corner.index + @ahead / 2 }
 fn Bend.is_hairpin(self) -> Bool { @joint == :step and @corner.turn.abs().to_degrees() > 135.0 }
 
 fn sharp_bends(chain: Chain) -> List<Bend> {
+  claim every bend in result { has_bend(chain, bend) }
+  claim never panics
+
   var bends = List<Bend>()
   all = arm_steps(chain)
   for index, arms in all {
@@ -80,9 +101,30 @@ fn sharp_bends(chain: Chain) -> List<Bend> {
 
 type Arms { behind: Size, ahead: Size }
 
+// Whether arms stay on the chain, and in a loop, go less than once round it.
+spec fn has_arms(chain: Chain, index: Int, behind: Int, ahead: Int) -> Bool {
+  max(index, max(behind, ahead)) < chain.size()
+    and chain.reaches(index - behind)
+    and chain.reaches(index + ahead)
+}
+
+spec fn has_bend(chain: Chain, bend: Bend) -> Bool {
+  index = bend.corner.index
+  index < chain.size()
+    and bend.behind > 0
+    and bend.ahead > 0
+    and chain.reaches(index - bend.behind)
+    and chain.reaches(index + bend.ahead)
+}
+
 fn arm_steps(chain: Chain) -> List<Arms> {
+  claim result.size == chain.size()
+  claim every index, arms in result { has_arms(chain, index, arms.behind, arms.ahead) }
+  claim never panics
+
   var all = List.filled(chain.size(), Arms { behind: 0, ahead: 0 })
   for run in chain.runs() {
+    proof straight_is_under_a_lap(chain, run.first, run.last)
     for index in run.first..=run.last {
       edit arms = all[chain.wrapped(index)]
       arms.behind = max(arms.behind, index - run.first)

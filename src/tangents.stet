@@ -13,6 +13,9 @@ pub fn Tangent.angle(self) -> F64 { @dy.atan2(@dx) }
 // Returns a tangent for each cell. It's none where the chain has no direction, which is at a lone
 // cell, and where the chain turns exactly back on itself.
 pub fn Chain.tangents(self) -> List<Tangent?> {
+  claim result.size == @size()
+  claim never panics
+
   if @size() == 1 { return [none] }
 
   var sums = List.filled(@size(), (0.0, 0.0))
