@@ -42,8 +42,36 @@ test "at a rectangle's corner, the tangent is halfway between the sides" {
 test "there's no tangent where there's no direction" {
   expect Chain.open([]).tangents().is_empty()
   expect Chain.open([Cell(0, 0)]).tangents() == [none]
+  expect Chain.closed([Cell(0, 0)]).tangents() == [none]
+  expect Chain.closed([Cell(0, 0), Cell(1, 0)]).tangents() == [none, none]
   spike = Chain.open(polyline([(0, 0), (3, 0), (2, 0)], :eight))
   expect spike.tangents().map(tangent => tangent?.dx) == [1.0, 1.0, 1.0, none, -1.0]
+}
+
+test "but one step is a direction, and so is a turn that's not quite all the way back" {
+  up = Tangent { dx: 0.0, dy: 1.0 }
+  expect Chain.open([Cell(0, 0), Cell(0, 1)]).tangents() == [up, up]
+
+  spike = Chain.open(polyline([(0, 0), (100, 0), (0, 1)], :eight))
+  expect error(spike.tangents()[100], 0, 1) < 1.0
+}
+
+test "a loop has the same tangents wherever it starts" (
+  points: [(Near, Near); 5],
+  connectivity: Connectivity,
+  start: u8,
+) {
+  cells = polyline(List.filled_by(6, i => (points[i % 5].0, points[i % 5].1)), connectivity)
+  ring = Chain.closed(cells, connectivity)
+  tangents = ring.tangents()
+  shifted = Chain.closed(List.filled_by(ring.size(), i => ring.cell(i + start)), connectivity)
+  for i, tangent in shifted.tangents() {
+    original = tangents[(i + start) % ring.size()]
+    expect (tangent is none) == (original is none)
+    if tangent is some(a) and original is some(b) {
+      expect (a.dx - b.dx).abs() < 1e-9 and (a.dy - b.dy).abs() < 1e-9
+    }
+  }
 }
 
 test "a chain has opposite tangents backward" (
