@@ -36,6 +36,13 @@ test "a square needs sides of six steps" {
   }
 }
 
+test "half of a right angle is a corner with sides of 12 steps, and not with 8" {
+  connectivity = each(Connectivity.all)
+  (side, count) = each((8, 0), (12, 1))
+  cells = polyline([(-side, 0), (0, 0), (side, side)], connectivity)
+  expect Chain.open(cells, connectivity).corners().size == count
+}
+
 test "a narrow bar has two corners at each end" {
   for length in 6..=30 {
     points = [(0, 0), (3, 0), (3, length), (0, length), (0, 0)]

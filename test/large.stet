@@ -17,6 +17,16 @@ fn zigzag(connectivity: Connectivity) -> Chain {
   Chain.open(List.filled_by(size, i => Cell(i / 2, (i + 1) / 2 % 2)), connectivity)
 }
 
+// Stairs that turn every 10 steps have a great many corners.
+fn stairs(connectivity: Connectivity) -> Chain {
+  cells = List.filled_by(size, i => {
+    x = i / 20 * 10 + min(i % 20, 10)
+    Cell(x, i - x)
+  })
+
+  Chain.open(cells, connectivity)
+}
+
 fn main() {
   for connectivity in Connectivity.all {
     segment = Segment(Cell(0, 0), Cell(size, -1_236_067), connectivity)
@@ -28,11 +38,13 @@ fn main() {
     line = Chain.open(segment.cells().list(), connectivity)
     ring = Chain.closed(circle.cells().list(), connectivity)
     jagged = zigzag(connectivity)
+    flight = stairs(connectivity)
     timed("the segment's run", () => line.runs().size == 1)
     timed("the circle's runs", () => ring.runs().size % 4 == 0)
     timed("the circle's tangents", () => ring.tangents().all(tangent => tangent is not none))
     timed("the circle's corners", () => ring.corners().is_empty())
     timed("a zigzag's corners", () => jagged.corners().is_empty())
+    timed("the stairs' corners", () => flight.corners().size == size / 10 - 1)
 
     widest = Circle(Cell(0, 0), 2_147_483_647, connectivity)
     timed("clip the widest circle 10,000 times", () => {
