@@ -31,6 +31,7 @@ pub spec fn Chain.has_run(self, run: Run) -> Bool {
     and @is_longest(run.first, run.last)
     and run.band.connectivity == @connectivity
     and is_narrowest(run.band, @stretch(run.first, run.last))
+    and run.slope() == run.band.slope
     and is_heading_of(run.slope(), @stretch(run.first, run.last))
 }
 
