@@ -129,7 +129,6 @@ fn follow(chain: Chain, start: Int, way: Way) -> Tracker {
   var tracker = Tracker(chain.cell(start), chain.connectivity)
   var next = start + way.step
   while chain.has_index(next) {
-    invariant tracker.band().connectivity == chain.connectivity
     invariant tracker.cells == chain.walk(start, way, tracker.size)
     invariant next == moved(start, way, tracker.size)
       and chain.reaches(moved(start, way, tracker.size - 1))

@@ -52,7 +52,6 @@ pub fn Tracker.push(edit self, cell: Cell) -> Bool {
   if @size == 1 {
     edge = Edge { first: @first, last: cell }
     @fit = Fit(edge, edge, @first.offset_to(cell), connectivity)
-    proof one_step_is_snug(@fit, longer)
   } else if not @fit.add(cell, @cells) {
     return false
   }

@@ -27,11 +27,8 @@ pub proof fn follows_the_circle(circle: Circle, index: Int) {
   claim crosses_square(circle.radius, x, y) and belongs(circle.radius, x, y, circle.connectivity)
 
   prove belongs(circle.radius, x, y, circle.connectivity) by {
-    is_drawn_in_order(circle, index)
     has_just_its_own_cells(circle, cell)
   }
-
-  own_cell_is_crossed(circle.radius, x, y, circle.connectivity)
 }
 
 // No cell is left out, and there are no others.
@@ -181,21 +178,6 @@ proof fn height_is_unique(radius: Int, x: Int, y: Int, other_y: Int) {
   claim y == other_y
 }
 
-proof fn own_cell_is_crossed(radius: Int, x: Int, y: Int, connectivity: Connectivity) {
-  require x >= 0, y >= 0, belongs(radius, x, y, connectivity)
-  claim crosses_square(radius, x, y)
-}
-
-proof fn midpoint_rule_gives_the_height(radius: Int, x: Int, y: Int) {
-  require radius >= 0, x >= 0, y >= 0
-  claim belongs(radius, x, y, :eight) == is_height(max(x, y), radius, min(x, y))
-}
-
-proof fn height_never_rises(radius: Int, x: Int, y: Int, later_x: Int, later_y: Int) {
-  require is_height(y, radius, x), is_height(later_y, radius, later_x), 0 <= x <= later_x
-  claim later_y <= y
-}
-
 proof fn only_the_ends_are_on_an_axis(radius: Int, x: Int, y: Int, connectivity: Connectivity) {
   require radius >= 0, x >= 0, y >= 0, belongs(radius, x, y, connectivity)
   claim x <= radius and y <= radius and (x > 0 or y == radius) and (y > 0 or x == radius)
@@ -206,13 +188,6 @@ proof fn arc_stays_on_the_circle(circle: Circle, step: Int) {
 
   spec offset = circle.arc_offset(step)
   claim belongs(circle.radius, offset.dx, offset.dy, circle.connectivity)
-
-  if circle.connectivity == :eight {
-    (radius, quarter) = (circle.radius, circle.quarter)
-    column = min(step, quarter - step)
-    height_never_rises(radius, column, height(radius, column), quarter / 2, quarter - quarter / 2)
-    midpoint_rule_gives_the_height(radius, offset.dx, offset.dy)
-  }
 }
 
 // The step at which the first quadrant reaches one of its cells.
@@ -230,13 +205,11 @@ proof fn arc_misses_no_cell(circle: Circle, x: Int, y: Int) {
   claim 0 <= step <= circle.quarter and vector(circle.arc_offset(step)) == Vector { x, y }
 
   (radius, quarter) = (circle.radius, circle.quarter)
-  only_the_ends_are_on_an_axis(radius, x, y, circle.connectivity)
   if circle.connectivity == :four {
     drawn = circle.arc_offset(step)
     diagonal_is_crossed_once(radius, x, y, drawn.dx, drawn.dy)
   } else {
     (near, far) = (min(x, y), max(x, y))
-    midpoint_rule_gives_the_height(radius, x, y)
     octant_ends_at_the_diagonal(radius, quarter, near, far)
     height_is_unique(radius, near, far, height(radius, near))
   }
@@ -251,8 +224,4 @@ proof fn diagonal_is_crossed_once(radius: Int, ax: Int, ay: Int, bx: Int, by: In
 proof fn octant_ends_at_the_diagonal(radius: Int, quarter: Int, x: Int, y: Int) {
   require quarter >= 0, is_quarter(quarter, radius, :eight), 0 <= x <= y, is_height(y, radius, x)
   claim if x == y { 2 * x <= quarter } else { 2 * x < quarter }
-
-  if 2 * x >= quarter {
-    height_never_rises(radius, quarter / 2, quarter - quarter / 2, x, y)
-  }
 }

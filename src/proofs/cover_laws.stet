@@ -34,9 +34,6 @@ proof fn grows_into_a_run(chain: Chain, runs: [Run], first: Int, last: Int) {
     next_lap_is_the_same(chain, first, last)
     next_lap_is_the_same(chain, first - 1, last)
     next_lap_is_the_same(chain, first, last + 1)
-    prove is_listed(runs, first + chain.size(), last + chain.size())
-  } else {
-    prove is_listed(runs, first, last)
   }
 }
 
@@ -45,7 +42,6 @@ proof fn straight_is_under_a_lap(chain: Chain, first: Int, last: Int) {
   claim last - first < chain.size()
 
   if last - first >= chain.size() {
-    comes_round_again(chain, first)
     prove chain.stretch(first, last)[0] == chain.stretch(first, last)[chain.size()]
   }
 }
@@ -53,14 +49,4 @@ proof fn straight_is_under_a_lap(chain: Chain, first: Int, last: Int) {
 proof fn next_lap_is_the_same(chain: Chain, first: Int, last: Int) {
   require chain.is_closed
   claim chain.stretch(first + chain.size(), last + chain.size()) == chain.stretch(first, last)
-
-  prove every i in 0..=last - first {
-    chain.cell_at(first + chain.size() + i) == chain.cell_at(first + i)
-  } by {
-    comes_round_again(chain, first + i)
-  }
-}
-
-proof fn comes_round_again(chain: Chain, index: Int) {
-  claim chain.cell_at(index + chain.size()) == chain.cell_at(index)
 }

@@ -153,17 +153,7 @@ proof fn rival_is_no_nearer(segment: Segment, index: Int, cell: Cell, other: Cel
     if slope.y < 0 { shift.x } else { -shift.x }
   }
 
-  prove deviation(segment, other) == deviation(segment, cell) + cross(slope, shift)
   prove cross(slope, shift) == widths * (segment.size() - 1)
-  only_a_half_ties(deviation(segment, cell), deviation(segment, other), widths, segment.size() - 1)
-}
-
-proof fn only_a_half_ties(near: Int, far: Int, widths: Int, width: Int) {
-  require width > 0, 2 * near.abs() <= width, far == near + widths * width
-  claim near.abs() <= far.abs()
-  claim if near.abs() == far.abs() {
-    widths == 0 or (widths == 1 and 2 * near == -width) or (widths == -1 and 2 * near == width)
-  }
 }
 
 spec fn deviation(segment: Segment, cell: Cell) -> Int {

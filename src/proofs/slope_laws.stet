@@ -27,7 +27,6 @@ proof fn snug_is_in_lowest_terms(fit: Fit, cells: [Cell]) {
   reduced = Vector { x: slope.x / factor, y: slope.y / factor }
   across = between(fit.low.first, fit.high.first)
   prove cross(slope, across) == norm(slope, connectivity) - 1
-  prove slope.x == factor * reduced.x and slope.y == factor * reduced.y
   only_one_divides_both(factor, reduced, across, connectivity)
 }
 
@@ -44,6 +43,8 @@ proof fn only_one_divides_both(
   claim factor == 1
 
   prove norm(slope, connectivity) == factor * norm(reduced, connectivity)
+
+  // So the factor divides 1.
   prove factor * (norm(reduced, connectivity) - cross(reduced, across)) == 1
 }
 

@@ -63,22 +63,6 @@ proof fn onward_is_direct(cells: [Cell], cell: Cell, connectivity: Connectivity)
   spec is_onward = norm(between(cells[cells.size - 1], cell), connectivity) == 1
     and norm(between(cells[0], cell), connectivity) == cells.size
   claim is_direct(cells + [cell], connectivity) == is_onward
-
-  if is_onward {
-    prove every i in 0..cells.size {
-      norm(between(cells[i], cell), connectivity) == cells.size - i
-    }
-  }
-}
-
-proof fn one_step_is_snug(fit: Fit, cells: [Cell]) {
-  require cells.size == 2, is_direct(cells, fit.band.connectivity)
-
-  spec edge = Edge { first: cells[0], last: cells[1] }
-
-  require fit == Fit(edge, edge, cells[0].offset_to(cells[1]), fit.band.connectivity)
-
-  claim is_snug(fit, cells) and is_narrowest(fit.band, cells)
 }
 
 proof fn still_points_along(band: Band, cells: [Cell], cell: Cell) {
@@ -108,7 +92,6 @@ proof fn tilt_equation(band: Band, side: Side, cells: [Cell], pivot: Int, i: Int
   whole = between(cells[0], cells[end])
   (slope, chord, arm) =
     (vector(band.slope), between(cells[pivot], cells[end]), between(cells[pivot], cells[i]))
-  each_step_gains_one(cells, pivot, connectivity)
   each_step_gains_one(cells, i, connectivity)
   prove progress(slope, whole, connectivity) == band.width()
   prove progress(chord, whole, connectivity) == end - pivot
