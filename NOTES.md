@@ -4,6 +4,7 @@
 - **What are "the longest straight runs"?** They're taken to be all the runs that can't be extended at either end, as the spec's last rule suggests. Such runs overlap, so they don't cut a chain into separate pieces.
 - **How large is the grid?** The spec doesn't say. Coordinates are 32-bit signed numbers, so that every product can be worked out exactly.
 - **Must a traced rectangle's corner be within exactly 2 cells of its vertex?** It can't always be. Two rectangles that are slightly tilted in opposite ways can have the same outline, and no cell that's within 2 of both of their vertices. So within about 4° of upright, up to 2.08 is allowed. That's still within 2 cells of the cell that holds the vertex.
+- **Should the end of a bar that's three cells thick be a corner?** With diagonal steps, an upright or level one has none, though one that's two cells thick has one at each end, and one that's four has two. Its end is too short to be a side, and too long to be a single step. The spec only asks for estimates, so that's left as it is.
 
 ## Rules that must always hold
 1. A segment drawn backward has the same cells, in reverse.
@@ -26,5 +27,5 @@
 - A chain of one cell is one run, with the slope (1, 0) and no tangent.
 - A run's slope is that of its narrowest band, which may not be the slope that it was drawn with.
 - An open chain's ends aren't corners. Of two corners that are within half of a straight run of each other, only the sharper is reported. That run is either corner's side: the longest straight stretch that starts or ends at it. The sharper corner is the one whose turn is further beyond that of a smooth curve with such sides, so it may turn a little less.
-- Where two sides are joined by a single step, that's one corner, at the outer of the step's two cells. So a bar that's two cells thick has one corner at each end. If such a corner turns by more than 135°, it gives way to any other that's near, even a less sharp one.
+- Where two sides are joined by a single step, that's one corner, at the outer of the step's two cells. So a bar that's two cells thick has one corner at each end, given the 6 cells of length that a corner needs. If such a corner turns by more than 135°, it gives way to any other that's near, even a less sharp one.
 - Angles are measured from the x axis toward the y axis.

@@ -51,7 +51,7 @@ A *band* with the slope (dx, dy) is the cells for which `0 <= dx * y - dy * x - 
 | `tangents()` | A unit vector for each cell, blended from the runs through it, or none where the chain has no direction. |
 | `corners()` | The cells where the chain turns more sharply than a smooth curve could, each with its `index` and `turn` in radians. |
 
-A corner needs enough straight cells on each side to tell it from a curve: about 6 for a right angle, and 12 for half of one. So a very small square has no corners.
+A corner needs enough straight cells on each side to tell it from a curve: about 6 for a right angle, and 12 for half of one. So a very small square has no corners. With diagonal steps, nor does an upright or level bar that's three cells thick, however long it is.
 
 Corners also work on an outline that's traced from a filled shape, where a vertex may fall between cells. A cleanly filled rectangle with sides of 20 cells or more has exactly four, at any angle and position, wherever the loop starts and whichever way it goes. An open piece of it has the corner too, given 14 cells on each side.
 - Each turn is within 20° of a right angle, and its sign is the way round that the chain goes.
@@ -63,20 +63,32 @@ That's all that is promised for traced outlines. A smaller shape may lose corner
 The last three calls take time in proportion to the total length of the runs. On a circle of two million cells, each takes about a tenth of a second.
 
 ## What's proved
+Drawing:
 - A reversed segment has the same cells in reverse.
 - Clipping a segment or a circle gives exactly those of its cells that are in the rectangle, in the same order.
-- A segment joins its ends in the fewest allowed steps, and the true line touches each of its cells.
-- The true circle passes through each of a circle's cells. Each cell is a neighbor of the next, and the last of the first, unless the radius is 0.
+- A segment joins its ends in the fewest allowed steps, and the true line touches each of its cells. Of the cells that are as many steps along, it takes the nearest to that line. A tie goes to the greater x or y, and to the greater x without diagonal steps.
+- With diagonal steps, a circle has exactly the midpoint circle's cells. Without them, it has exactly the cells that the true circle passes through. Either way, the true circle passes through each one.
+- A circle starts at its greatest x, sets off toward greater y, goes round once and repeats no cell. Each cell is a neighbor of the next, and the last of the first. With a radius of 0, it's just its center.
+
+Recognizing:
+- `Chain.open` and `Chain.closed` accept exactly the lists that have no gap, and otherwise fail with the first gap's index. A loop's closing step is looked at last.
+- A chain holds the cells that it was given, less the copy of a loop's first cell at its end. `chain.cell(index)` goes round a loop in both directions.
 - Every drawn segment is recognized as one straight run.
 - A tracker takes a cell exactly when the chain stays straight.
 - A tracker's or a run's band holds all of its cells, and no narrower band does.
-- Each reported run is straight, and wouldn't be with the next cell at either end. Every such run is reported once, in order, for open and closed chains.
+- That band's slope is in lowest terms, and points the way that the chain goes: each cell is further along it than all of the earlier ones.
+- Each reported run is straight, and wouldn't be with the next cell at either end. Every such run is reported once, in order, and every straight stretch is inside one of them, for open and closed chains.
+- `tangents()` has an entry for each cell. Corners are different cells of the chain, in order, and none is an open chain's end.
 
-These are about calls that return. Some indexes and sums are checked at run time, and would panic sooner than give a wrong answer.
+Drawing, clipping, tracking, making a chain, and finding its runs, tangents and corners never panic, anywhere on the grid, unless memory runs out.
+
+The proofs stop at their definitions, such as "straight", "in the rectangle" and the midpoint rule. Tests compare those three with plain versions: a search of every slope, a filter, and the textbook midpoint algorithm. No proof says which way a tangent points, which cells are corners, or how fast a call is.
+
+## What's checked at run time
+A coordinate has to be on the grid, and the index that's given to `cell(index)` has to be one that the shape or chain has. Either mistake panics.
 
 ## What's only tested
-- A circle goes round once, repeats no cell, and leaves none out.
-- A slope is in lowest terms, and points the way that the chain goes.
-- `Chain.closed` accepts loops, and refuses broken ones.
-- Tangents and corners are estimates. A circle's tangents are within 8° of the true ones at radius 10, 3° at 100 and 1° at 1000. Circles up to radius 200 have no corners, and a turned polygon has one within a cell of each vertex.
+- Tangents are estimates. A circle's are within 8° of the true ones at radius 10, 3° at 100 and 1° at 1000. They're reversed with the chain, don't depend on where a loop starts, and are missing at a lone cell and where the chain turns exactly back.
+- Corners are estimates. Circles up to radius 200 have none, and a turned polygon has one within a cell of each vertex.
+- NOTES.md's rules on which corner is reported: the sharper of two that are near, the outer cell of a step, one at each end of a bar two cells thick, and the limit of 135°.
 - What's promised above for traced outlines. The rectangles are tried at random, and the discs at every radius.
