@@ -48,6 +48,12 @@ test "there's no tangent where there's no direction" {
   expect spike.tangents().map(tangent => tangent?.dx) == [1.0, 1.0, 1.0, none, -1.0]
 }
 
+test "nor is there one at the tip of a sloping stroke that goes part of the way back" {
+  cells = polyline([(0, 0), (10, 3)], :eight) + [Cell(9, 3), Cell(8, 2), Cell(7, 2), Cell(6, 2)]
+  expect cells[6..10].reversed() == cells[11..]
+  expect Chain.open(cells).tangents()[10] is none
+}
+
 test "but one step is a direction, and so is a turn that's not quite all the way back" {
   up = Tangent { dx: 0.0, dy: 1.0 }
   expect Chain.open([Cell(0, 0), Cell(0, 1)]).tangents() == [up, up]
