@@ -54,6 +54,42 @@ test "nor is there one at the tip of a sloping stroke that goes part of the way 
   expect Chain.open(cells).tangents()[10] is none
 }
 
+test "going back over any stroke leaves its tip with no tangent, and changes no other" (
+  points: [(Near, Near); 3],
+  connectivity: Connectivity,
+) {
+  out = polyline(List.filled_by(3, i => (points[i].0, points[i].1)), connectivity)
+  tip = out.size - 1
+  way_out = Chain.open(out, connectivity).tangents()
+  for steps in 1..=tip {
+    back = out[tip - steps..].reversed()
+    var expected = way_out + Chain.open(back, connectivity).tangents()[1..]
+    expected[tip] = none
+    cells = out + back[1..]
+    expect Chain.open(cells, connectivity).tangents() == expected
+
+    // Here the shorter side comes first.
+    expect Chain.open(cells.reversed(), connectivity).tangents()[steps] is none
+  }
+}
+
+test "a loop has none at such a tip either, wherever it starts" {
+  way = each(1, -1)
+  out = polyline([(0, 0), (10, 3)], :eight)
+  for steps in 1..=8 {
+    // The loop leaves the stroke at too sharp an angle for a run to follow.
+    fork = out[10 - steps]
+    home = polyline([(fork.x, fork.y), (fork.x, 10), (0, 10), (0, 0)], :eight)
+    ring = Chain.closed(out + out[10 - steps..10].reversed() + home[1..])
+    for start in 0..ring.size() {
+      chain = Chain.closed(List.filled_by(ring.size(), i => ring.cell(start + way * i)))
+      for i, tangent in chain.tangents() {
+        expect (tangent is none) == (chain.cells[i] == Cell(10, 3))
+      }
+    }
+  }
+}
+
 test "but one step is a direction, and so is a turn that's not quite all the way back" {
   up = Tangent { dx: 0.0, dy: 1.0 }
   expect Chain.open([Cell(0, 0), Cell(0, 1)]).tangents() == [up, up]
