@@ -18,8 +18,9 @@ pub fn Chain.tangents(self) -> List<Tangent?> {
 
   if @size() == 1 { return [none] }
 
+  runs = @runs()
   var sums = List.filled(@size(), (0.0, 0.0))
-  for run in @runs() {
+  for run in runs {
     direction = unit(F64(run.slope().dx), F64(run.slope().dy)) else panic("a slope isn't (0, 0)")
     for index in run.first..=run.last {
       // A run counts most at its middle, so the tangent turns gradually as runs come and go.
@@ -30,7 +31,26 @@ pub fn Chain.tangents(self) -> List<Tangent?> {
     }
   }
 
+  // Part of a run can have another slope than the whole, so the two runs at a tip may not cancel,
+  // even though one only goes back over the other.
+  for run in runs {
+    proof straight_is_under_a_lap(self, run.first, run.last)
+    for end in [run.first, run.last] {
+      if is_retraced(self, end, run.size() - 1) { sums[@wrapped(end)] = (0.0, 0.0) }
+    }
+  }
+
   sums.map(((dx, dy)) => unit(dx, dy))
+}
+
+// Whether the chain leaves an index by the same cells that it came by, for a number of steps.
+fn is_retraced(chain: Chain, tip: Int, steps: Int) -> Bool {
+  if not (chain.has_index(tip - steps) and chain.has_index(tip + steps)) { return false }
+  for step in 1..=steps {
+    if chain.cell(tip - step) != chain.cell(tip + step) { return false }
+  }
+
+  true
 }
 
 fn unit(dx: F64, dy: F64) -> Tangent? {
