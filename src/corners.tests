@@ -50,6 +50,14 @@ test "a narrow bar has two corners at each end" {
   }
 }
 
+test "with diagonal steps, a bar that's four cells thick needs to be 29 long for that" {
+  for length in 6..=60 {
+    points = [(0, 0), (3, 0), (3, length - 1), (0, length - 1), (0, 0)]
+    expect corner_cells(Chain.closed(polyline(points, :eight)))
+      == cells_at(points[..if length >= 29 { 4 } else { 0 }])
+  }
+}
+
 test "a circle has no corners" {
   connectivity = each(Connectivity.all)
   for radius in 0..=200 {
@@ -226,6 +234,26 @@ test "any filled rectangle with sides of 20 cells or more has its four corners" 
       }
 
       expect_right_angles(rectangle, connectivity, rng.below(400))
+    }
+  }
+}
+
+test "an open piece has its corner with any number of cells from 14 up on each side" (seed: Int) {
+  var rng = random.new(seed)
+  center = (rng.float(), rng.float())
+  square = Rectangle { center, angle: rng.float() * tau, width: 100.0, height: 100.0 }
+  vertices = square.vertices()
+  for connectivity in Connectivity.all {
+    ring = Chain.closed(polygon_outline(vertices, connectivity), connectivity)
+    for vertex in vertices {
+      middle = ring.cells.find_min_by(cell => distance(cell, vertex)) else panic("it has cells")
+
+      // A side has at least 70 cells, so the piece stops short of the next vertex.
+      (one, other) = (14 + rng.below(50), 14 + rng.below(50))
+      for (before, after) in [(14, one), (one, 14), (one, other)] {
+        piece = List.filled_by(before + after + 1, i => ring.cell(middle - before + i))
+        expect_corners(Chain.open(piece, connectivity), [vertex], 90.0, square.reach())
+      }
     }
   }
 }
