@@ -42,6 +42,7 @@ proof fn only_one_divides_both(
 
   claim factor == 1
 
+  // A factor of both parts of the slope divides its width too.
   prove norm(slope, connectivity) == factor * norm(reduced, connectivity)
 
   // So the factor divides 1.

@@ -92,6 +92,8 @@ proof fn tilt_equation(band: Band, side: Side, cells: [Cell], pivot: Int, i: Int
   whole = between(cells[0], cells[end])
   (slope, chord, arm) =
     (vector(band.slope), between(cells[pivot], cells[end]), between(cells[pivot], cells[i]))
+
+  // Progress counts steps, so each of the three is a known length.
   each_step_gains_one(cells, i, connectivity)
   prove progress(slope, whole, connectivity) == band.width()
   prove progress(chord, whole, connectivity) == end - pivot
