@@ -1,12 +1,7 @@
 # Notes
 
 ## Open questions
-- **What are "the longest straight runs"?** They're taken to be all the runs that can't be extended at either end, as the spec's last rule suggests. Such runs overlap, so they don't cut a chain into separate pieces.
-- **How large is the grid?** The spec doesn't say. Coordinates are 32-bit signed numbers, so that every product can be worked out exactly.
-- **Must a traced rectangle's corner be within exactly 2 cells of its vertex?** It can't always be. Two rectangles that are slightly tilted in opposite ways can have the same outline, and no cell that's within 2 of both of their vertices. So within about 4° of upright, up to 2.08 is allowed. That's still within 2 cells of the cell that holds the vertex.
-- **Should the end of a thin bar always have a corner?** With diagonal steps, an upright or level bar that's three cells thick has none, however long it is. One that's two thick has one at each end, and one that's four has two, if it's at least 29 cells long. Tilted at random, nearly half of the filled bars that are three thick have none, or about one in eight without diagonal steps. The upright bar has just the same cells as one with round ends, so the alternative is to report a corner at every tight U-turn, round or not.
-- **May a small filled disc have corners?** If its center or radius isn't whole, it often does, up to a radius of about 23, or 37 without diagonal steps. Between radius 5 and 10, that's 6% of them, or half without diagonal steps. The alternative is to ask more of every corner, so that small polygons would lose some of theirs.
-- **Should a needle-sharp tip have a tangent?** It has one, across the tip, unless the chain turns exactly back. But where the two sides all but coincide, their slopes can't tell which is on which side, so that tangent can point the opposite way. A stroke from (1, 8) to (0, 0) to (4, 23) is one such. The alternative is to give none above some angle, which would also drop many that are right.
+- **How may a ragged edge "wander by up to half a cell"?** The ticket on polylines doesn't say. It's taken to mean that the shape is filled up to an edge that's anywhere within half a cell of the true one, measured straight across it. That edge may wave, drift, jump between the two extremes, or differ for every cell. The 99 in 100 is a share of such rectangles taken at random, and not of ones that are picked to be hard.
 
 ## Rules that must always hold
 1. A segment drawn backward has the same cells, in reverse.
@@ -18,17 +13,34 @@
 7. No run is missed. Every straight stretch of my chain is inside one of the runs.
 8. A cleanly filled rectangle with sides of 20 cells or more has four corners, one at each vertex.
 9. A drawn circle has no corners, and nor does the outline of the filled disc x² + y² ≤ r², for each whole radius up to 200.
+10. A fitted polyline, drawn again, follows my chain within the tolerance. At 0 it's exactly my chain, with a loop begun at its first vertex.
+11. No fitted vertex is spare.
+12. Reversing or clipping a polyline never shifts a cell.
 
 ## Other rules
+- Coordinates are 32-bit signed numbers, so that every product can be worked out exactly.
 - Where a segment passes exactly between two cells, it takes the one with the greater x or y. Without diagonal steps, it takes the one with the greater x. So a segment's mirror image can differ at those cells.
 - A circle starts at its greatest x, and sets off toward greater y. With a radius of 0, it's just its center.
 - With diagonal steps, a circle is the usual midpoint circle, so a few radii, such as 4 and 11, have a square step on each diagonal. Without them, it's every cell that the true circle passes through.
 - A clipped circle keeps the whole circle's order, so it can jump from one arc to another.
 - A rectangle whose `min` is past its `max` is empty.
 - A chain may be empty, cross itself or turn back. A closed chain may be given with its first cell again at the end, and that copy is dropped.
+- "The longest straight runs" are all the runs that can't be extended at either end. They overlap, so they don't cut a chain into separate pieces. Fitting does that.
 - A chain of one cell is one run, with the slope (1, 0) and no tangent.
 - A chain turns exactly back at a cell that no straight run goes past, if the two runs that meet there have opposite slopes, or the shorter only retraces the longer. That cell has no tangent.
+- A needle-sharp tip that doesn't turn exactly back has a tangent, across the tip. Where the two sides all but coincide, it can point the opposite way, as in a stroke from (1, 8) to (0, 0) to (4, 23).
 - A run's slope is that of its narrowest band, which may not be the slope that it was drawn with.
 - An open chain's ends aren't corners. Of two corners that are within half of a straight run of each other, only the sharper is reported. That run is either corner's side: the longest straight stretch that starts or ends at it. The sharper corner is the one whose turn is further beyond that of a smooth curve with such sides, so it may turn a little less. If they're equally sharp, which is reported can depend on where the chain starts and which way it goes.
 - Where two sides are joined by a single step, that's one corner, at the outer of the step's two cells. So a bar that's two cells thick has one corner at each end, given the 6 cells of length that a corner needs. If such a corner turns by more than 135°, it gives way to any other that's near, even a less sharp one.
+- A traced rectangle's corner is within 2 cells of its vertex, or up to 2.08 within about 4° of upright. Two rectangles that are slightly tilted in opposite ways can have the same outline, and no cell that's within 2 of both of their vertices.
+- The end of a thin bar may have no corner. With diagonal steps, an upright or level bar that's three cells thick has none, however long it is, since it has just the same cells as one with round ends. One that's four thick has two at each end, if it's at least 29 cells long. Tilted at random, nearly half of the filled bars that are three thick have none, or about one in eight without diagonal steps.
+- A small filled disc may have corners if its center or radius isn't whole, up to a radius of about 23, or 37 without diagonal steps. Between radius 5 and 10, that's 6% of them, or half without diagonal steps.
 - Angles are measured from the x axis toward the y axis.
+- A polyline's cells are those of each side's segment, in order, with the cell at each join given once. A closed one has a last side back to its first vertex, and doesn't give that cell again.
+- A polyline may cross itself or turn back, and a clipped one gives a cell each time that it passes it. It keeps its vertices as they were given, though a side from a vertex to itself adds no cell.
+- Reversed, a closed polyline keeps its first cell, and has the rest in reverse.
+- A fit's vertices cut the chain into pieces, each from one vertex to the next, both included. A loop's last piece goes round to its first vertex, so a lone vertex's piece is the whole loop.
+- A piece fits if it and the drawn segment between its ends can be walked together from start to end, always within the tolerance of each other in x and in y. Either may wait, or both may step at once, but neither skips a cell or goes back. A negative tolerance is refused, even for an empty chain.
+- A vertex is spare if the joined piece would fit without it. An open chain's ends and a loop's lone vertex are never spare. If a whole open chain fits, its ends are its only vertices. Otherwise a fit may not have the fewest possible.
+- A fit's vertices are the same set of cells whichever way the chain goes, and wherever a loop starts. If a chain reads the same from two places, as one that goes out and back does, which visit to a cell is the vertex can differ.
+- At tolerance 2, a cleanly filled rectangle with sides of 20 or more is fitted with four vertices, each within 3 cells of a true one in x and in y. With edges that wander by up to half a cell, at least 99 in 100 still have four.
