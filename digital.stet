@@ -1,4 +1,5 @@
-// Draws segments and circles as exact chains of grid cells, and finds the straight runs in a chain.
+// Draws segments, polylines and circles as exact chains of grid cells, and finds the straight runs
+// in a chain.
 
 pub module
 
@@ -7,6 +8,7 @@ import ./src/chain
 import ./src/circle
 import ./src/clip
 import ./src/grid
+import ./src/polyline
 import ./src/segment
 import ./src/tracker
 
@@ -19,6 +21,9 @@ pub type Rect = clip.Rect
 
 pub type Segment = segment.Segment
 pub type SegmentCells = segment.SegmentCells
+
+pub type Polyline = polyline.Polyline
+pub type PolylineCells = polyline.PolylineCells
 
 pub type Radius = circle.Radius
 pub type Circle = circle.Circle

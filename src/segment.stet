@@ -41,6 +41,13 @@ pub fn Segment.cells(self) -> SegmentCells {
   @cells_of(Span { start: 0, end: @size() })
 }
 
+internal fn Segment.first_cells(self, count: Size) -> SegmentCells {
+  require count <= @size()
+  claim result.remaining() == @drawn()[..count]
+
+  @cells_of(Span { start: 0, end: count })
+}
+
 // Yields those of `cells()` that are in the rectangle. The others take almost no time.
 pub fn Segment.cells_in(self, rect: Rect) -> SegmentCells {
   claim result.remaining() == @drawn().filter(cell => rect.holds(cell))
