@@ -1,5 +1,6 @@
 // The cells of segments that are joined end to end.
 
+import ./clip { Rect }
 import ./grid { Cell, Connectivity }
 import ./segment { Segment, SegmentCells }
 
@@ -74,24 +75,39 @@ pub fn Polyline.cell(self, index: Int) -> Cell {
 
 // Yields the cells in order, from the first vertex.
 pub fn Polyline.cells(self) -> PolylineCells {
-  PolylineCells { polyline: self, current: none, next_side: 0 }
+  PolylineCells { polyline: self, window: none, current: none, next_side: 0 }
 }
 
-pub type PolylineCells { polyline: read Polyline, current: SegmentCells?, next_side: Size }
+// Yields those of `cells()` that are in the rectangle. Each side takes a binary search.
+pub fn Polyline.cells_in(self, rect: Rect) -> PolylineCells {
+  PolylineCells { polyline: self, window: rect, current: none, next_side: 0 }
+}
+
+pub type PolylineCells {
+  polyline: read Polyline,
+  window: Rect?,
+  // What's left of the side before `next_side`.
+  current: SegmentCells?,
+  next_side: Size,
+}
 
 pub PolylineCells is Iterator {
   fn next(edit self) -> Cell? {
     loop {
       if edit @current is some(cells) and cells.next() is some(cell) { return cell }
       if @next_side == @polyline.vertices.size { return none }
-      @current = @polyline.cells_of(@next_side)
+      @current = @polyline.cells_of(@next_side, @window)
       @next_side += 1
     }
   }
 }
 
-fn Polyline.cells_of(self, side: Int) -> SegmentCells {
+fn Polyline.cells_of(self, side: Int, window: Rect?) -> SegmentCells {
   require 0 <= side < @vertices.size
 
-  @segment(side).first_cells(@starts[side + 1] - @starts[side])
+  count = @starts[side + 1] - @starts[side]
+  match window {
+    some(rect) => @segment(side).first_cells_in(count, rect)
+    none => @segment(side).first_cells(count)
+  }
 }

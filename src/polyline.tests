@@ -1,5 +1,5 @@
 import ./chain { Chain }
-import ./helpers { cells_at, highest, lowest, polyline }
+import ./helpers { cells_at, highest, lowest, only_inside, polyline }
 
 const hook = Polyline.open(cells_at([(0, 0), (5, 2), (5, 2), (5, 4)]))
 
@@ -63,13 +63,38 @@ test "any polyline is its sides' cells, makes a chain, and is the same backward"
   expect shape.reversed().reversed() == shape
 }
 
+test "clipping keeps the cells that are inside, across a join" {
+  expect hook.cells_in(Rect(Cell(3, 0), Cell(5, 3))).list()
+    == cells_at([(3, 1), (4, 2), (5, 2), (5, 3)])
+}
+
+test "clipping any polyline is the same as filtering it" (
+  picks: List<(Close, Close)>,
+  connectivity: Connectivity,
+  is_closed: Bool,
+  corner: (Close, Close),
+) {
+  points: List<(Int, Int)> = picks.map(((x, y)) => (x, y))
+  shape = Polyline.through(cells_at(points), connectivity, is_closed)
+  cells = joined(points, connectivity, is_closed)
+  for width in [0, 1, 3, 9] {
+    for height in [0, 1, 4, 9] {
+      (x, y) = (corner.0 - width / 2, corner.1 - height / 2)
+      rect = Rect(Cell(x, y), Cell(x + width - 1, y + height - 1))
+      expect shape.cells_in(rect).list() == only_inside(cells, rect)
+    }
+  }
+}
+
 const far = 2_000_000_000
 const strip = Polyline.closed(cells_at([(-far, 0), (far, 0), (far, 1), (-far, 1)]))
 
-test "a polyline of billions of cells isn't listed to find one" {
+test "a polyline of billions of cells isn't listed to find a few" {
   expect strip.size() == 8_000_000_002
   expect strip.cell(6_000_000_001) == Cell(0, 1)
   expect strip.reversed().cell(2_000_000_001) == Cell(0, 1)
+  expect strip.cells_in(Rect(Cell(0, 0), Cell(1, 1))).list()
+    == cells_at([(0, 0), (1, 0), (1, 1), (0, 1)])
 }
 
 test "a polyline can cross the whole grid and come back" {
@@ -77,4 +102,6 @@ test "a polyline can cross the whole grid and come back" {
   steps = 2 * (highest.x - lowest.x)
   expect across.size() == 2 * steps + 1
   expect across.cell(steps) == highest and across.cell(2 * steps) == lowest
+  expect across.cells_in(Rect(highest, highest)).list() == [highest]
+  expect across.cells_in(Rect(lowest, lowest)).list() == [lowest, lowest]
 }

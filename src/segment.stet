@@ -53,10 +53,17 @@ pub fn Segment.cells_in(self, rect: Rect) -> SegmentCells {
   claim result.remaining() == @drawn().filter(cell => rect.holds(cell))
   claim never panics
 
+  @first_cells_in(@size(), rect)
+}
+
+internal fn Segment.first_cells_in(self, count: Size, rect: Rect) -> SegmentCells {
+  require count <= @size()
+  claim result.remaining() == @drawn()[..count].filter(cell => rect.holds(cell))
+
   heading = @from.offset_to(@to)
-  span = visible_span(rect, heading, @size(), i => @cell(i))
+  span = visible_span(rect, heading, count, i => @cell(i))
   prove keeps_heading(@drawn(), heading) by { goes_one_way(self) }
-  proof span_is_what_shows(rect, heading, @drawn(), span)
+  proof span_is_what_shows(rect, heading, @drawn()[..count], span)
   @cells_of(span)
 }
 
