@@ -1,5 +1,7 @@
 // What several modules' tests share.
 
+import random
+import ./chain { Chain }
 import ./clip { Rect }
 import ./grid { Cell, Connectivity, max_coordinate, min_coordinate }
 import ./segment { Segment }
@@ -74,4 +76,25 @@ pub fn outline(connectivity: Connectivity, is_filled: fn(Int, Int) -> Bool) -> L
     if cells.size > 1 and here == start and next == cells[1] { return copy cells[..cells.size - 1] }
     cells.push(next)
   }
+}
+
+pub fn chain_of(cells: [Cell], connectivity: Connectivity, is_closed: Bool) -> Chain {
+  if is_closed { Chain.closed(cells, connectivity) } else { Chain.open(cells, connectivity) }
+}
+
+// Returns a chain of up to `most_sides` strokes. They're tiny in some chains and long in others,
+// and often cross or go back over each other.
+pub fn scribble(edit rng: random.Rng, most_sides: Int) -> Chain {
+  connectivity = Connectivity.all[rng.below(2)]
+  is_closed = rng.below(2) == 0
+  (wide, tall) = ([1, 2, 5, 12][rng.below(4)], [0, 1, 2, 8][rng.below(4)])
+  drift = rng.below(3)
+  var points: List<(Int, Int)> = [(0, 0)]
+  for _ in 0..1 + rng.below(most_sides) {
+    (x, y) = points[points.size - 1]
+    points.push((x + rng.below(2 * wide + 1) - wide + drift, y + rng.below(2 * tall + 1) - tall))
+  }
+
+  if is_closed { points.push((0, 0)) }
+  chain_of(polyline(points, connectivity), connectivity, is_closed)
 }

@@ -1,7 +1,9 @@
-// What "straight" means, worked out by brute force from the spec's words.
+// What "straight" and "fits" mean, worked out by brute force from the rules' words.
 
+import ./chain { Chain }
 import ./grid { Cell, Connectivity }
 import ./helpers { has_no_gap }
+import ./segment { Segment }
 
 // Returns the width of the narrowest band that holds a chain, or none if it isn't straight. A chain
 // that comes back to a cell isn't, even if it stays in a band.
@@ -31,4 +33,32 @@ fn spread(cells: [Cell], dx: Int, dy: Int) -> Int {
   }
 
   most - least
+}
+
+// Whether two lists of cells can be walked together. It tries every pair of positions.
+pub fn can_walk_together(ours: [Cell], theirs: [Cell], tolerance: Int) -> Bool {
+  // Which of their cells can be reached beside our last one.
+  var before = List.filled(theirs.size, false)
+  for i, a in ours {
+    var reached = List<Bool>()
+    for j, b in theirs {
+      has_way_in = (i == 0 and j == 0) or before[j] or (j > 0 and (before[j - 1] or reached[j - 1]))
+      reached.push(has_way_in and max((a.x - b.x).abs(), (a.y - b.y).abs()) <= tolerance)
+    }
+
+    before = reached
+  }
+
+  before.last() else ours.is_empty()
+}
+
+pub fn piece_fits(chain: Chain, from: Int, to: Int, tolerance: Int) -> Bool {
+  piece = if from < to {
+    copy chain.cells[from..=to]
+  } else {
+    chain.cells[from..] + chain.cells[..=to]
+  }
+
+  segment = Segment(chain.cells[from], chain.cells[to], chain.connectivity)
+  can_walk_together(piece, segment.cells().list(), tolerance)
 }
