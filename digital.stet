@@ -1,5 +1,5 @@
-// Draws segments, polylines and circles as exact chains of grid cells, and finds the straight runs
-// in a chain.
+// Draws segments, polylines and circles as exact chains of grid cells, finds the straight runs in
+// a chain, and fits a polyline to one.
 
 pub module
 
@@ -38,3 +38,5 @@ pub type NotANeighbor = chain.NotANeighbor
 pub type Run = chain.Run
 pub type Tangent = chain.Tangent
 pub type Corner = chain.Corner
+pub type Fitting = chain.Fitting
+pub type NegativeTolerance = chain.NegativeTolerance

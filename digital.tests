@@ -24,4 +24,5 @@ test "failures say what's wrong" {
   expect "{NotANeighbor { index: 3 }}"
     == "cell 3 of the chain isn't a neighbor of the cell before it"
   expect "{CircleError.negative_radius}" == "the circle's radius is negative"
+  expect "{NegativeTolerance { tolerance: -1 }}" == "the tolerance -1 is negative"
 }

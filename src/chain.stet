@@ -1,14 +1,16 @@
 // A chain of neighboring cells, such as a stroke or a shape's outline.
 
-part runs, tangents, corners, pieces, proofs/run_laws, proofs/cover_laws
+part runs, tangents, corners, pieces, fitting, proofs/run_laws, proofs/cover_laws
 
 import ./band { Band }
 import ./grid { Cell, Connectivity, Offset }
+import ./polyline { Polyline }
 import ./segment { Segment }
 import ./straight {
   Strip, band_shows_straight, is_heading_of, is_narrowest, is_straight, part_is_straight,
 }
 import ./tracker { Tracker, slope_is_the_heading }
+import ./vertices { choose_vertices }
 
 pub type Chain {
   pub readonly cells: List<Cell>,

@@ -1,0 +1,100 @@
+import random
+import ./chain { Chain, NegativeTolerance }
+import ./grid { Cell, Connectivity }
+import ./helpers { cells_at, chain_of, highest, lowest, polyline, scribble }
+import ./model { can_walk_together, piece_fits }
+import ./segment { Segment }
+
+test "one straight run can need three vertices" {
+  chain = Chain.open(cells_at([(0, 0), (1, 0), (2, 0), (3, 0), (4, 1)]))
+  expect chain.fit(0).indexes == [0, 3, 4]
+  expect chain.fit(1).indexes == [0, 4]
+  expect chain.fit(-1) fails NegativeTolerance { tolerance: -1 }
+}
+
+test "a stroke that goes back along itself keeps its turns, unless it could have waited" {
+  chain = Chain.open(polyline([(0, 0), (10, 0), (4, 0), (14, 0)], :eight))
+  expect chain.size() == 27
+  expect chain.fit(0).indexes == [0, 10, 16, 26]
+  expect chain.fit(2).indexes.size == 4
+  expect chain.fit(3).indexes == [0, 26]
+}
+
+test "a loop keeps at least one vertex" {
+  diamond = Chain.closed(cells_at([(1, 0), (0, 1), (-1, 0), (0, -1)]))
+  (tolerance, count) = each((0, 4), (1, 2), (2, 1), (Int.max_value(), 1))
+  expect diamond.fit(tolerance).indexes.size == count
+}
+
+test "a chain of one cell has one vertex, and an empty one has none" {
+  (connectivity, is_closed) = (each(Connectivity.all), each(true, false))
+  lone = chain_of([highest], connectivity, is_closed).fit(0)
+  expect lone.indexes == [0] and lone.polyline.cells().list() == [highest]
+
+  empty = chain_of([], connectivity, is_closed)
+  expect empty.fit(0).indexes.is_empty() and empty.fit(0).polyline.size() == 0
+  expect empty.fit(Int.min_value()) fails NegativeTolerance { .. }
+}
+
+test "a drawn segment has just its ends, even at tolerance 0" {
+  connectivity = each(Connectivity.all)
+  cells = Segment(Cell(0, 0), Cell(1000, -617), connectivity).cells().list()
+  expect Chain.open(cells, connectivity).fit(0).indexes == [0, cells.size - 1]
+}
+
+// Checks each rule of a fit by the model.
+fn expect_fit(chain: Chain, tolerance: Int) {
+  fitting = chain.fit(tolerance)
+  (indexes, shape) = (fitting.indexes, fitting.polyline)
+  count = indexes.size
+  expect count >= 1 and indexes.is_sorted() and Set.of(indexes).size == count
+  expect shape.vertices == indexes.map(index => chain.cells[index])
+  expect shape.is_closed == chain.is_closed and shape.connectivity == chain.connectivity
+
+  if not chain.is_closed {
+    last = chain.size() - 1
+    expect indexes[0] == 0 and indexes[count - 1] == last
+    if last > 0 { expect (count == 2) == piece_fits(chain, 0, last, tolerance) }
+  }
+
+  for k, index in indexes {
+    (before, after) = (indexes[(k + count - 1) % count], indexes[(k + 1) % count])
+    if chain.is_closed or k < count - 1 { expect piece_fits(chain, index, after, tolerance) }
+    if if chain.is_closed { count > 1 } else { 0 < k < count - 1 } {
+      expect not piece_fits(chain, before, after, tolerance)
+    }
+  }
+
+  var ours = List.filled_by(chain.size(), i => chain.cell(indexes[0] + i))
+  var drawn = shape.cells().list()
+  if tolerance == 0 { expect drawn == ours }
+  if chain.is_closed {
+    ours.push(ours[0])
+    drawn.push(drawn[0])
+  }
+
+  expect can_walk_together(ours, drawn, tolerance)
+}
+
+test "a scribble's pieces all fit, and no vertex is spare" (seed: Int) {
+  var rng = random.new(seed)
+  for most_sides in [2, 6, 30] {
+    chain = scribble(edit rng, most_sides)
+    for tolerance in [0, 1, 2, 4, 15] { expect_fit(chain, tolerance) }
+  }
+}
+
+test "a chain has the same vertices in each corner of the grid" (seed: Int) {
+  var rng = random.new(seed)
+  chain = scribble(edit rng, 12)
+  (xs, ys) = (chain.cells.map(cell => cell.x).sorted(), chain.cells.map(cell => cell.y).sorted())
+  for dx in [lowest.x - xs[0], highest.x - xs[xs.size - 1]] {
+    for dy in [lowest.y - ys[0], highest.y - ys[ys.size - 1]] {
+      cells = chain.cells.map(cell => Cell(cell.x + dx, cell.y + dy))
+      moved = chain_of(cells, chain.connectivity, chain.is_closed)
+      for tolerance in [0, 2, Int.max_value()] {
+        expect moved.fit(tolerance).indexes == chain.fit(tolerance).indexes
+      }
+    }
+  }
+}

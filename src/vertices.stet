@@ -1,0 +1,110 @@
+// Chooses the vertices of a polyline that fits a chain.
+
+import ./chain { Chain }
+import ./grid { Cell }
+
+// Returns, for each cell, whether it's a vertex.
+internal fn choose_vertices(chain: Chain, tolerance: Int) -> List<Bool> {
+  require tolerance >= 0
+
+  if chain.size() <= 1 { return List.filled(chain.size(), true) }
+
+  var cuts = Cuts { chain, tolerance, is_vertex: split_until_it_fits(chain, tolerance) }
+  cuts.drop_spares()
+  cuts.is_vertex
+}
+
+// A piece that's yet to be tried. If it has to be split, neither part may have over `limit` steps.
+type Pending { to: Size, limit: Size }
+
+// Splits each piece that doesn't fit at its sharpest bend, much as Douglas and Peucker do. That
+// alone would take quadratic time on a spiral or a zigzag, where the bend is always near one end.
+// So the limit on a part's length shrinks by a third at each level, after the first few.
+fn split_until_it_fits(chain: Chain, tolerance: Int) -> List<Bool> {
+  require chain.size() >= 2, tolerance >= 0
+
+  var is_vertex = List.filled(chain.size(), false)
+  is_vertex[0] = true
+
+  end = if chain.is_closed { 0 } else { chain.size() - 1 }
+  var from = 0, pending: List<Pending> = [Pending { to: end, limit: 8 * chain.size() }]
+  while pending.pop() is some(Pending { to, limit }) {
+    if chain.fits(from, to, tolerance) {
+      is_vertex[to] = true
+      from = to
+    } else {
+      shorter = limit - limit / 3
+      pending.push(Pending { to, limit: shorter })
+      pending.push(Pending { to: sharpest_bend(chain, from, to, limit), limit: shorter })
+    }
+  }
+
+  is_vertex
+}
+
+// Returns the cell inside a piece that makes the longest detour between its ends, of those within
+// `limit` steps of both. Unlike the cell that's furthest from the segment, that's at the corner
+// even if one side is far longer than the other, and at the tip where the piece goes back.
+fn sharpest_bend(chain: Chain, from: Size, to: Size, limit: Size) -> Size {
+  require chain.has_piece(from, to), 2 <= chain.steps_between(from, to) <= 2 * limit
+
+  steps = chain.steps_between(from, to)
+  (start, end) = (chain.cells[from], chain.cells[to])
+  (first, last) = (max(steps - limit, 1), min(limit, steps - 1))
+  var best = first, longest = 0.0
+  for step in first..last + 1 {
+    cell = chain.cells[chain.onward(from, step)]
+    detour = length(start, cell) + length(cell, end)
+    if detour > longest { (best, longest) = (step, detour) }
+  }
+
+  chain.onward(from, best)
+}
+
+fn length(from: Cell, to: Cell) -> F64 {
+  (dx, dy) = (F64(to.x - from.x), F64(to.y - from.y))
+  (dx * dx + dy * dy).sqrt()
+}
+
+// A chain that's cut into pieces, all of which fit.
+type Cuts { chain: read Chain, tolerance: Int, is_vertex: List<Bool> }
+
+// Returns the next vertex, which is the same one if it's alone.
+fn Cuts.after(self, vertex: Size) -> Size {
+  var index = @chain.onward(vertex, 1)
+  while not @is_vertex[index] { index = @chain.onward(index, 1) }
+  index
+}
+
+fn Cuts.before(self, vertex: Size) -> Size {
+  back = @chain.size() - 1
+  var index = @chain.onward(vertex, back)
+  while not @is_vertex[index] { index = @chain.onward(index, back) }
+  index
+}
+
+// Whether there's a vertex at an index that joins two pieces. An open chain's ends don't, and nor
+// does a lone vertex.
+fn Cuts.is_join(self, index: Size) -> Bool {
+  @is_vertex[index]
+    and if @chain.is_closed { @after(index) != index } else { 0 < index < @chain.size() - 1 }
+}
+
+// Goes round until no vertex is spare. Each round passes over the vertex after one that it dropped,
+// so a row of spare ones is halved. Growing one piece along the row would take quadratic time.
+fn Cuts.drop_spares(edit self) {
+  loop {
+    var has_dropped = false, resume = 0
+    for index in 0..@chain.size() {
+      if index < resume or not @is_join(index) { continue }
+      (from, to) = (@before(index), @after(index))
+      if @chain.fits(from, to, @tolerance) {
+        @is_vertex[index] = false
+        has_dropped = true
+        resume = to + 1
+      }
+    }
+
+    if not has_dropped { return }
+  }
+}
