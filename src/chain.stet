@@ -1,6 +1,6 @@
 // A chain of neighboring cells, such as a stroke or a shape's outline.
 
-part runs, tangents, corners, pieces, fitting, proofs/run_laws, proofs/cover_laws
+part runs, tangents, corners, pieces, reading, fitting, proofs/run_laws, proofs/cover_laws
 
 import ./band { Band }
 import ./grid { Cell, Connectivity, Offset }

@@ -16,7 +16,7 @@ pub NegativeTolerance is Shown {
 pub fn Chain.fit(self, tolerance: Int) -> Fitting fails NegativeTolerance {
   if tolerance < 0 { fail NegativeTolerance { tolerance } }
 
-  is_vertex = choose_vertices(self, tolerance)
+  is_vertex = mark_vertices(self, tolerance)
   var indexes = List<Size>()
   for index in 0..@size() {
     if is_vertex[index] { indexes.push(index) }
@@ -24,4 +24,16 @@ pub fn Chain.fit(self, tolerance: Int) -> Fitting fails NegativeTolerance {
 
   vertices = indexes.map(index => @cells[index])
   Fitting { indexes, polyline: Polyline.through(vertices, @connectivity, @is_closed) }
+}
+
+// Returns, for each cell, whether it's a vertex. The search breaks ties and drops vertices in the
+// order that it meets them, so it's given the same order however the chain was written down.
+fn mark_vertices(chain: Chain, tolerance: Int) -> List<Bool> {
+  require tolerance >= 0
+
+  if chain.size() <= 1 { return List.filled(chain.size(), true) }
+
+  reading = least_reading(chain)
+  chosen = choose_vertices(reading.of(chain), tolerance)
+  List.filled_by(chain.size(), index => chosen[reading.position(chain, index)])
 }

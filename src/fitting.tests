@@ -1,5 +1,6 @@
 import random
 import ./chain { Chain, NegativeTolerance }
+import ./circle { Circle }
 import ./grid { Cell, Connectivity }
 import ./helpers { cells_at, chain_of, highest, lowest, polyline, scribble }
 import ./model { can_walk_together, piece_fits }
@@ -95,6 +96,56 @@ test "a chain has the same vertices in each corner of the grid" (seed: Int) {
       for tolerance in [0, 2, Int.max_value()] {
         expect moved.fit(tolerance).indexes == chain.fit(tolerance).indexes
       }
+    }
+  }
+}
+
+fn vertex_set(chain: Chain, tolerance: Int) -> Set<Cell> {
+  Set.of(chain.fit(tolerance).polyline.vertices)
+}
+
+// Expects the same vertices from each end of an open chain, or both ways from each cell of a loop.
+fn expect_same_from_any_start(chain: Chain, tolerance: Int) {
+  expected = vertex_set(chain, tolerance)
+  for start in 0..if chain.is_closed { chain.size() } else { 1 } {
+    cells = List.filled_by(chain.size(), i => chain.cell(start + i))
+    for order in [cells, cells.reversed()] {
+      expect vertex_set(chain_of(order, chain.connectivity, chain.is_closed), tolerance) == expected
+    }
+  }
+}
+
+test "a scribble has the same vertices from any start, and either way" (seed: Int) {
+  var rng = random.new(seed)
+  chain = scribble(edit rng, 12)
+  for tolerance in [0, 1, 3] { expect_same_from_any_start(chain, tolerance) }
+}
+
+test "so does a circle, where every choice is a tie" {
+  connectivity = each(Connectivity.all)
+  for radius in [1, 2, 5, 12] {
+    ring = Chain.closed(Circle(Cell(3, -7), radius, connectivity).cells().list(), connectivity)
+    for tolerance in [0, 1, 2, 2 * radius] { expect_same_from_any_start(ring, tolerance) }
+  }
+}
+
+test "so does a chain that repeats itself, or all but does" (seed: Int) {
+  var rng = random.new(seed)
+
+  // Each petal leaves the origin and comes back, so many readings begin alike.
+  petals: List<List<(Int, Int)>> = [
+    [(2, 3), (0, 0)],
+    [(4, 0), (3, 2), (0, 0)],
+    [(3, 2), (4, 0), (0, 0)],
+  ]
+  var points: List<(Int, Int)> = [(0, 0)]
+  (connectivity, kinds) = (Connectivity.all[rng.below(2)], 1 + rng.below(3))
+  for _ in 0..2 + rng.below(6) { points.extend(petals[rng.below(kinds)]) }
+  for is_closed in [true, false] {
+    chain = chain_of(polyline(points, connectivity), connectivity, is_closed)
+    for tolerance in [1, 2] {
+      expect_fit(chain, tolerance)
+      expect_same_from_any_start(chain, tolerance)
     }
   }
 }

@@ -5,9 +5,7 @@ import ./grid { Cell }
 
 // Returns, for each cell, whether it's a vertex.
 internal fn choose_vertices(chain: Chain, tolerance: Int) -> List<Bool> {
-  require tolerance >= 0
-
-  if chain.size() <= 1 { return List.filled(chain.size(), true) }
+  require chain.size() >= 2, tolerance >= 0
 
   var cuts = Cuts { chain, tolerance, is_vertex: split_until_it_fits(chain, tolerance) }
   cuts.drop_spares()
