@@ -5,6 +5,7 @@ import ./circle { Circle }
 import ./grid { Cell, Connectivity }
 import ./helpers { Near, cells_at, outline, polyline }
 import ./model { narrowest_width }
+import ./traced { Rectangle, distance, polygon_outline, rounded, tilted_outline }
 
 fn corner_cells(chain: Chain) -> List<Cell> {
   chain.corners().map(corner => chain.cells[corner.index])
@@ -66,8 +67,6 @@ test "a circle has no corners" {
   }
 }
 
-fn rounded(x: F64) -> Int { x.round().to_int() else panic("it's a small number") }
-
 test "a polygon has a corner within a cell of each vertex, however it's turned" {
   connectivity = each(Connectivity.all)
   sides = each(3, 4, 5, 6, 8)
@@ -104,15 +103,6 @@ test "any chain's corners are in order" (points: [(Near, Near); 5], connectivity
 }
 
 expect Chain.closed([]).corners().is_empty()
-
-// The outline of |ax + by| <= along, |ay - bx| <= across.
-fn tilted_outline(a: Int, b: Int, along: Int, across: Int) -> List<Cell> {
-  outline(:eight, (x, y) => (a * x + b * y).abs() <= along and (a * y - b * x).abs() <= across)
-}
-
-fn distance(cell: Cell, point: (F64, F64)) -> F64 {
-  max((F64(cell.x) - point.0).abs(), (F64(cell.y) - point.1).abs())
-}
 
 // Expects one corner within `reach` of each vertex in x and in y, and no others. Each has to turn
 // by within 20° of `degrees`.
@@ -171,37 +161,10 @@ test "a filled disc's outline has no corners" {
 // The disc of radius 1 is too small to trace.
 expect Chain.closed(cells_at([(1, 0), (0, 1), (-1, 0), (0, -1)])).corners().is_empty()
 
-// The outline of a filled convex polygon. Its vertices are taken to a millionth of a cell, so that
-// no rounding frays an edge.
-fn polygon_outline(vertices: [(F64, F64)], connectivity: Connectivity) -> List<Cell> {
-  scale = 1_000_000
-  points = vertices.map(((x, y)) => (rounded(x * F64(scale)), rounded(y * F64(scale))))
-  outline(connectivity, (x, y) => {
-    for i, (from_x, from_y) in points {
-      (to_x, to_y) = points[(i + 1) % points.size]
-      if (to_x - from_x) * (y * scale - from_y) < (to_y - from_y) * (x * scale - from_x) {
-        return false
-      }
-    }
-
-    true
-  })
-}
-
-type Rectangle { center: (F64, F64), angle: F64, width: F64, height: F64 }
-
-fn Rectangle.vertices(self) -> List<(F64, F64)> {
-  (cos, sin) = (@angle.cos(), @angle.sin())
-  [(0.5, 0.5), (-0.5, 0.5), (-0.5, -0.5), (0.5, -0.5)].map(((u, v)) => {
-    (x, y) = (u * @width, v * @height)
-    (@center.0 + x * cos - y * sin, @center.1 + x * sin + y * cos)
-  })
-}
-
 // How far a corner may be from its vertex. That's 2 cells, and a hair more if the tilt is too
 // slight to show in 14 cells of a side, since then the cells can't tell which way the tip leans.
-fn Rectangle.reach(self) -> F64 {
-  tilt = min(@angle.tan().abs(), 1.0 / @angle.tan().abs())
+fn reach_of(rectangle: Rectangle) -> F64 {
+  tilt = min(rectangle.angle.tan().abs(), 1.0 / rectangle.angle.tan().abs())
   if tilt * 14.0 < 1.0 { 2.0 + tilt } else { 2.0 }
 }
 
@@ -212,12 +175,12 @@ fn expect_right_angles(rectangle: Rectangle, connectivity: Connectivity, start: 
   for way in [1, -1] {
     degrees = 90.0 * F64(way)
     cells = List.filled_by(ring.size(), i => ring.cell(start + way * i))
-    expect_corners(Chain.closed(cells, connectivity), vertices, degrees, rectangle.reach())
+    expect_corners(Chain.closed(cells, connectivity), vertices, degrees, reach_of(rectangle))
 
     for vertex in vertices {
       middle = ring.cells.find_min_by(cell => distance(cell, vertex)) else panic("it has cells")
       piece = List.filled_by(29, i => ring.cell(middle + way * (i - 14)))
-      expect_corners(Chain.open(piece, connectivity), [vertex], degrees, rectangle.reach())
+      expect_corners(Chain.open(piece, connectivity), [vertex], degrees, reach_of(rectangle))
     }
   }
 }
@@ -252,7 +215,7 @@ test "an open piece has its corner with any number of cells from 14 up on each s
       (one, other) = (14 + rng.below(50), 14 + rng.below(50))
       for (before, after) in [(14, one), (one, 14), (one, other)] {
         piece = List.filled_by(before + after + 1, i => ring.cell(middle - before + i))
-        expect_corners(Chain.open(piece, connectivity), [vertex], 90.0, square.reach())
+        expect_corners(Chain.open(piece, connectivity), [vertex], 90.0, reach_of(square))
       }
     }
   }

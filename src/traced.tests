@@ -1,0 +1,42 @@
+// Outlines that are traced from filled shapes, for the tests of corners and of fitting.
+
+import ./grid { Cell, Connectivity }
+import ./helpers { outline }
+
+pub fn rounded(x: F64) -> Int { x.round().to_int() else panic("it's a small number") }
+
+pub fn distance(cell: Cell, point: (F64, F64)) -> F64 {
+  max((F64(cell.x) - point.0).abs(), (F64(cell.y) - point.1).abs())
+}
+
+// The outline of |ax + by| <= along, |ay - bx| <= across.
+pub fn tilted_outline(a: Int, b: Int, along: Int, across: Int) -> List<Cell> {
+  outline(:eight, (x, y) => (a * x + b * y).abs() <= along and (a * y - b * x).abs() <= across)
+}
+
+// The outline of a filled convex polygon. Its vertices are taken to a millionth of a cell, so that
+// no rounding frays an edge.
+pub fn polygon_outline(vertices: [(F64, F64)], connectivity: Connectivity) -> List<Cell> {
+  scale = 1_000_000
+  points = vertices.map(((x, y)) => (rounded(x * F64(scale)), rounded(y * F64(scale))))
+  outline(connectivity, (x, y) => {
+    for i, (from_x, from_y) in points {
+      (to_x, to_y) = points[(i + 1) % points.size]
+      if (to_x - from_x) * (y * scale - from_y) < (to_y - from_y) * (x * scale - from_x) {
+        return false
+      }
+    }
+
+    true
+  })
+}
+
+pub data Rectangle { center: (F64, F64), angle: F64, width: F64, height: F64 }
+
+pub fn Rectangle.vertices(self) -> List<(F64, F64)> {
+  (cos, sin) = (@angle.cos(), @angle.sin())
+  [(0.5, 0.5), (-0.5, 0.5), (-0.5, -0.5), (0.5, -0.5)].map(((u, v)) => {
+    (x, y) = (u * @width, v * @height)
+    (@center.0 + x * cos - y * sin, @center.1 + x * sin + y * cos)
+  })
+}
