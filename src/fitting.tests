@@ -1,3 +1,4 @@
+import math { tau }
 import random
 import ./chain { Chain, NegativeTolerance }
 import ./circle { Circle }
@@ -5,6 +6,7 @@ import ./grid { Cell, Connectivity }
 import ./helpers { cells_at, chain_of, highest, lowest, polyline, scribble }
 import ./model { can_walk_together, piece_fits }
 import ./segment { Segment }
+import ./traced { Rectangle, distance, polygon_outline, tilted_outline }
 
 test "one straight run can need three vertices" {
   chain = Chain.open(cells_at([(0, 0), (1, 0), (2, 0), (3, 0), (4, 1)]))
@@ -147,5 +149,78 @@ test "so does a chain that repeats itself, or all but does" (seed: Int) {
       expect_fit(chain, tolerance)
       expect_same_from_any_start(chain, tolerance)
     }
+  }
+}
+
+fn expect_four_vertices(chain: Chain, corners: [(F64, F64)]) {
+  found = chain.fit(2).polyline.vertices
+  expect found.size == 4
+  for corner in corners { expect found.any(cell => distance(cell, corner) <= 3.0) }
+}
+
+test "a tilted square has the same four vertices from each of its 108 starts" {
+  chain = Chain.closed(tilted_outline(3, 2, 60, 60))
+  expect chain.size() == 108
+  expect_four_vertices(chain, [(4.6, 23.1), (-23.1, 4.6), (-4.6, -23.1), (23.1, -4.6)])
+  expect_same_from_any_start(chain, 2)
+}
+
+test "a box with bumps has four vertices at tolerance 2, and every bump at 0" {
+  box = polyline([(0, 0), (60, 0), (60, 40), (0, 40), (0, 0)], :eight)
+  chain = Chain.closed(box.map(cell => {
+    is_bump = cell.x % 5 == 0 and 5 <= cell.x <= 55
+    if is_bump {
+      Cell(cell.x, if cell.y == 0 { -1 } else { 41 })
+    } else {
+      cell
+    }
+  }))
+
+  expect chain.size() == 200
+  expect_four_vertices(chain, [(0.0, 0.0), (60.0, 0.0), (60.0, 40.0), (0.0, 40.0)])
+  exact = chain.fit(0)
+  expect exact.polyline.cells().list() == List.filled_by(200, i => chain.cell(exact.indexes[0] + i))
+}
+
+// Half of these are all but upright or diagonal, where a side's cells say least about its corners.
+fn random_rectangle(edit rng: random.Rng, widest: F64, tallest: F64) -> Rectangle {
+  angle = if rng.below(2) == 0 {
+    rng.float() * tau
+  } else {
+    F64(rng.below(8)) * tau / 8.0 + (rng.float() - 0.5) * rng.float() / 10.0
+  }
+
+  Rectangle {
+    center: (rng.float(), rng.float()),
+    angle,
+    width: 20.0 + rng.float() * (widest - 20.0),
+    height: 20.0 + rng.float() * (tallest - 20.0),
+  }
+}
+
+test "any filled rectangle with sides of 20 cells or more has its four vertices" (seed: Int) {
+  var rng = random.new(seed)
+  for connectivity in Connectivity.all {
+    for (widest, tallest) in [(20.0, 20.0), (30.0, 30.0), (120.0, 120.0), (1000.0, 25.0)] {
+      corners = random_rectangle(edit rng, widest, tallest).vertices()
+      expect_four_vertices(
+        Chain.closed(polygon_outline(corners, connectivity), connectivity),
+        corners,
+      )
+    }
+  }
+}
+
+test "so does an upright or diagonal one, whose edges have ties all along them" {
+  connectivity = each(Connectivity.all)
+  angle = each(0.0, tau / 8.0)
+  width = each(20.0, 21.5, 300.0)
+  for i in 0..16 {
+    center = (F64(i % 4) / 4.0, F64(i / 4) / 4.0)
+    corners = Rectangle { center, angle, width, height: 20.0 }.vertices()
+    expect_four_vertices(
+      Chain.closed(polygon_outline(corners, connectivity), connectivity),
+      corners,
+    )
   }
 }

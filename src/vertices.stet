@@ -9,6 +9,8 @@ internal fn choose_vertices(chain: Chain, tolerance: Int) -> List<Bool> {
 
   var cuts = Cuts { chain, tolerance, is_vertex: split_until_it_fits(chain, tolerance) }
   cuts.drop_spares()
+  cuts.settle()
+  cuts.drop_spares()
   cuts.is_vertex
 }
 
@@ -105,4 +107,25 @@ fn Cuts.drop_spares(edit self) {
 
     if not has_dropped { return }
   }
+}
+
+// Moves each vertex to the sharpest bend between its neighbors, if both of its pieces would still
+// fit. One that was chosen for a longer piece, or as a loop's start, can be a little off a corner.
+fn Cuts.settle(edit self) {
+  var resume = 0
+  for index in 0..@chain.size() {
+    if index < resume or not @is_join(index) { continue }
+    (from, to) = (@before(index), @after(index))
+    bend = sharpest_bend(@chain, from, to, @chain.size())
+    if bend != index and @fits_through(from, bend, to) {
+      @is_vertex[index] = false
+      @is_vertex[bend] = true
+    }
+
+    resume = to
+  }
+}
+
+fn Cuts.fits_through(self, from: Size, middle: Size, to: Size) -> Bool {
+  @chain.fits(from, middle, @tolerance) and @chain.fits(middle, to, @tolerance)
 }
