@@ -6,7 +6,7 @@ import ./grid { Cell, Connectivity }
 import ./helpers { cells_at, chain_of, highest, lowest, polyline, scribble }
 import ./model { can_walk_together, piece_fits }
 import ./segment { Segment }
-import ./traced { Rectangle, distance, polygon_outline, tilted_outline }
+import ./traced { Rectangle, Wander, distance, polygon_outline, tilted_outline }
 
 test "one straight run can need three vertices" {
   chain = Chain.open(cells_at([(0, 0), (1, 0), (2, 0), (3, 0), (4, 1)]))
@@ -223,4 +223,16 @@ test "so does an upright or diagonal one, whose edges have ties all along them" 
       corners,
     )
   }
+}
+
+test "at least 99 in 100 ragged rectangles have four vertices, however their edges wander" {
+  set_time_limit(120s)
+  (wander, connectivity) = (each(Wander.all), each(Connectivity.all))
+  var rng = random.new(14), misses = 0
+  for seed in 0..1000 {
+    cells = random_rectangle(edit rng, 220.0, 120.0).ragged_outline(wander, connectivity, seed)
+    if Chain.closed(cells, connectivity).fit(2).indexes.size != 4 { misses += 1 }
+  }
+
+  expect misses <= 10
 }

@@ -1,5 +1,7 @@
 // Outlines that are traced from filled shapes, for the tests of corners and of fitting.
 
+import math { tau }
+import random
 import ./grid { Cell, Connectivity }
 import ./helpers { outline }
 
@@ -39,4 +41,50 @@ pub fn Rectangle.vertices(self) -> List<(F64, F64)> {
     (x, y) = (u * @width, v * @height)
     (@center.0 + x * cos - y * sin, @center.1 + x * sin + y * cos)
   })
+}
+
+// How an edge wanders within half a cell of the true one. It waves, or jumps between the two
+// extremes every few cells, or has a random place or a random extreme for each cell.
+pub type Wander = waves | jumps | frays | bristles
+
+pub fn Rectangle.ragged_outline(
+  self,
+  wander: Wander,
+  connectivity: Connectivity,
+  seed: Int,
+) -> List<Cell> {
+  var rng = random.new(seed)
+  stride = 1.0 + rng.float() * 7.0
+  noise = List.filled_by(1009, _ => rng.float() - 0.5)
+  (cos, sin) = (@angle.cos(), @angle.sin())
+  outline(connectivity, (x, y) => {
+    (dx, dy) = (F64(x) - @center.0, F64(y) - @center.1)
+    (u, v) = (dx * cos + dy * sin, dy * cos - dx * sin)
+
+    // How far out the cell is from each edge, and how far along it.
+    edges = [
+      (u - @width / 2.0, v),
+      (-u - @width / 2.0, v),
+      (v - @height / 2.0, u),
+      (-v - @height / 2.0, u),
+    ]
+    for edge, (out, along) in edges {
+      grain = noise[(x * 37 + y * y * 11 + y).floor_mod(noise.size)]
+      shift = match wander {
+        :waves => (along / stride + noise[edge] * tau).sin() / 2.0
+        :jumps => extreme(noise[(rounded(along / stride) + 250 * edge).floor_mod(noise.size)])
+        :frays => grain
+        :bristles => extreme(grain)
+      }
+
+      // Tracing starts where the row y = 0 ends, so that row mustn't have a hole.
+      if out > if y == 0 { 0.0 } else { shift } { return false }
+    }
+
+    true
+  })
+}
+
+fn extreme(noise: F64) -> F64 {
+  if noise < 0.0 { -0.5 } else { 0.5 }
 }

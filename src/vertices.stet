@@ -11,6 +11,8 @@ internal fn choose_vertices(chain: Chain, tolerance: Int) -> List<Bool> {
   cuts.drop_spares()
   cuts.settle()
   cuts.drop_spares()
+  cuts.merge_pairs()
+  cuts.drop_spares()
   cuts.is_vertex
 }
 
@@ -124,6 +126,39 @@ fn Cuts.settle(edit self) {
 
     resume = to
   }
+}
+
+// How many steps a vertex may move to take over from its neighbor.
+const merge_reach = 3
+
+// Replaces two vertices with one, where a cell near either will do for both. A ragged corner's
+// sharpest bend can stick out so far that a side from it needs a second vertex.
+fn Cuts.merge_pairs(edit self) {
+  var resume = 0
+  for first in 0..@chain.size() {
+    if first < resume or not @is_join(first) { continue }
+    (from, second) = (@before(first), @after(first))
+    if second == from or not @is_join(second) { continue }
+    to = @after(second)
+    if @stand_in(from, first, second, to) is some(index) {
+      @is_vertex[first] = false
+      @is_vertex[second] = false
+      @is_vertex[index] = true
+      resume = to
+    }
+  }
+}
+
+// Returns a cell near the second or third of four vertices that could replace both.
+fn Cuts.stand_in(self, from: Size, first: Size, second: Size, to: Size) -> Size? {
+  (one, other) = (@chain.steps_between(from, first), @chain.steps_between(from, second))
+  for step in 1..@chain.steps_between(from, to) {
+    if min((step - one).abs(), (step - other).abs()) > merge_reach { continue }
+    index = @chain.onward(from, step)
+    if @fits_through(from, index, to) { return index }
+  }
+
+  none
 }
 
 fn Cuts.fits_through(self, from: Size, middle: Size, to: Size) -> Bool {
