@@ -109,9 +109,9 @@ fn earliest_start(chain: Chain, last: Int) -> Int {
   last - size + 1
 }
 
-table Way  | step: Int {
-  forward  | 1
-  backward | -1
+internal table Way | step: Int {
+  forward          | 1
+  backward         | -1
 }
 
 // Follows the chain from an index for as long as it's straight.

@@ -1,6 +1,6 @@
 // Chooses the vertices of a polyline that fits a chain.
 
-import ./chain { Chain }
+import ./chain { Chain, Way }
 import ./grid { Cell }
 
 // Returns, for each cell, whether it's a vertex.
@@ -71,17 +71,11 @@ fn length(from: Cell, to: Cell) -> F64 {
 // A chain that's cut into pieces, all of which fit.
 type Cuts { chain: read Chain, tolerance: Int, is_vertex: List<Bool> }
 
-// Returns the next vertex, which is the same one if it's alone.
-fn Cuts.after(self, vertex: Size) -> Size {
-  var index = @chain.onward(vertex, 1)
-  while not @is_vertex[index] { index = @chain.onward(index, 1) }
-  index
-}
-
-fn Cuts.before(self, vertex: Size) -> Size {
-  back = @chain.size() - 1
-  var index = @chain.onward(vertex, back)
-  while not @is_vertex[index] { index = @chain.onward(index, back) }
+// Returns the next vertex one way, which is the same one if it's alone.
+fn Cuts.next(self, vertex: Size, way: Way) -> Size {
+  step = if way == :forward { 1 } else { @chain.size() - 1 }
+  var index = @chain.onward(vertex, step)
+  while not @is_vertex[index] { index = @chain.onward(index, step) }
   index
 }
 
@@ -89,42 +83,71 @@ fn Cuts.before(self, vertex: Size) -> Size {
 // does a lone vertex.
 fn Cuts.is_join(self, index: Size) -> Bool {
   @is_vertex[index]
-    and if @chain.is_closed { @after(index) != index } else { 0 < index < @chain.size() - 1 }
+    and if @chain.is_closed {
+      @next(index, :forward) != index
+    } else {
+      0 < index < @chain.size() - 1
+    }
 }
 
-// Goes round until no vertex is spare. Each round passes over the vertex after one that it dropped,
-// so a row of spare ones is halved. Growing one piece along the row would take quadratic time.
+// Sweeps to and fro until no vertex is spare.
 fn Cuts.drop_spares(edit self) {
-  loop {
-    var has_dropped = false, resume = 0
-    for index in 0..@chain.size() {
-      if index < resume or not @is_join(index) { continue }
-      (from, to) = (@before(index), @after(index))
-      if @chain.fits(from, to, @tolerance) {
-        @is_vertex[index] = false
-        has_dropped = true
-        resume = to + 1
-      }
+  while @sweep(:forward) { _ = @sweep(:backward) }
+}
+
+// Returns whether any vertex was dropped.
+fn Cuts.sweep(edit self, way: Way) -> Bool {
+  var has_dropped = false
+  for i in 0..@chain.size() {
+    index = if way == :forward { i } else { @chain.size() - 1 - i }
+    if @is_vertex[index] and @lengthen(index, way) { has_dropped = true }
+  }
+
+  has_dropped
+}
+
+// Lengthens the piece that leaves a vertex one way, past one more vertex, then two, then four, for
+// as long as it fits. Returns whether it grew. Going one at a time would take quadratic time where
+// a chain circles near one vertex, since each drop there makes just the next vertex spare.
+fn Cuts.lengthen(edit self, anchor: Size, way: Way) -> Bool {
+  var end = @next(anchor, way), count = 1, has_grown = false
+  while end != anchor and @is_join(end) {
+    for _ in 0..count {
+      if end == anchor or not @is_join(end) { break }
+      end = @next(end, way)
     }
 
-    if not has_dropped { return }
+    (from, to) = if way == :forward { (anchor, end) } else { (end, anchor) }
+    if not @chain.fits(from, to, @tolerance) { break }
+    @clear_between(from, to)
+    has_grown = true
+    count *= 2
   }
+
+  has_grown
+}
+
+fn Cuts.clear_between(edit self, from: Size, to: Size) {
+  for step in 1..@chain.steps_between(from, to) { @is_vertex[@chain.onward(from, step)] = false }
 }
 
 // Moves each vertex to the sharpest bend between its neighbors, if both of its pieces would still
 // fit. One that was chosen for a longer piece, or as a loop's start, can be a little off a corner.
 fn Cuts.settle(edit self) {
-  var resume = 0
+  var resume = 0, previous: Size? = none
   for index in 0..@chain.size() {
     if index < resume or not @is_join(index) { continue }
-    (from, to) = (@before(index), @after(index))
+    (from, to) = (@next(index, :backward), @next(index, :forward))
     bend = sharpest_bend(@chain, from, to, @chain.size())
-    if bend != index and @fits_through(from, bend, to) {
+
+    // If each vertex could go back past where the last one was, one piece could grow all the way.
+    room = @chain.steps_between(previous else from, to)
+    if bend != index and @chain.steps_between(bend, to) < room and @fits_through(from, bend, to) {
       @is_vertex[index] = false
       @is_vertex[bend] = true
     }
 
-    resume = to
+    (resume, previous) = (to, index)
   }
 }
 
@@ -137,9 +160,9 @@ fn Cuts.merge_pairs(edit self) {
   var resume = 0
   for first in 0..@chain.size() {
     if first < resume or not @is_join(first) { continue }
-    (from, second) = (@before(first), @after(first))
+    (from, second) = (@next(first, :backward), @next(first, :forward))
     if second == from or not @is_join(second) { continue }
-    to = @after(second)
+    to = @next(second, :forward)
     if @stand_in(from, first, second, to) is some(index) {
       @is_vertex[first] = false
       @is_vertex[second] = false
