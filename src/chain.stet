@@ -5,12 +5,15 @@ part runs, tangents, corners, pieces, reading, fitting, proofs/run_laws, proofs/
 import ./band { Band }
 import ./grid { Cell, Connectivity, Offset }
 import ./polyline { Polyline }
-import ./segment { Segment }
+import ./segment { Segment, goes_one_way, joins_its_ends }
 import ./straight {
   Strip, band_shows_straight, is_heading_of, is_narrowest, is_straight, part_is_straight,
 }
 import ./tracker { Tracker, slope_is_the_heading }
 import ./vertices { choose_vertices }
+import ./walking {
+  can_reach, catches_up, is_cut_off, is_left_behind, is_within, stays_cut_off, walk_together,
+}
 
 pub type Chain {
   pub readonly cells: List<Cell>,

@@ -19,29 +19,84 @@ internal fn Chain.onward(self, from: Size, steps: Size) -> Size {
   if from + steps < @size() { from + steps } else { from + steps - @size() }
 }
 
-// Whether a piece and its segment can be walked together within the tolerance.
-//
+pub spec fn Chain.piece(self, from: Int, to: Int) -> List<Cell> {
+  if not (0 <= from < @cells.size and 0 <= to < @cells.size) { return [] }
+  if from < to { @cells[from..to + 1] } else { @cells[from..] + @cells[..to + 1] }
+}
+
+// Whether a piece and the drawn segment between its ends can be walked together.
+pub spec fn Chain.piece_fits(self, from: Int, to: Int, tolerance: Int) -> Bool {
+  opaque
+
+  0 <= from < @cells.size
+    and 0 <= to < @cells.size
+    and walk_together(
+      @piece(from, to),
+      Segment(@cells[from], @cells[to], @connectivity).drawn(),
+      tolerance,
+    )
+}
+
 // A segment never turns back, so those of its cells that are near any one cell are consecutive. So
 // it's never wrong for the segment to wait as long as it can, and one walk settles the question,
 // however large the tolerance is.
 internal fn Chain.fits(self, from: Int, to: Int, tolerance: Int) -> Bool {
   require @has_piece(from, to), tolerance >= 0
+  claim result == @piece_fits(from, to, tolerance)
+  claim never panics
+  claim terminates
 
+  spec side = Segment(@cells[from], @cells[to], @connectivity)
+  spec (ours, theirs, heading) = (@piece(from, to), side.drawn(), side.from.offset_to(side.to))
+  proof joins_its_ends(side)
+  proof goes_one_way(side)
+
+  spec var at = 0
   var segment = Segment(@cells[from], @cells[to], @connectivity).cells()
   var drawn = segment.next() else panic("a segment has a first cell")
   var previous = @cells[from]
   for step in 0..@steps_between(from, to) {
+    invariant 0 <= at < theirs.size
+      and drawn == theirs[at]
+      and segment.remaining() == theirs[at + 1..]
+    invariant previous == ours[step] and can_reach(ours, theirs, tolerance, step, at)
+    invariant is_cut_off(ours, theirs, tolerance, step, at)
+
     cell = @cells[@onward(from, step + 1)]
+    prove cell == ours[step + 1]
+    spec near = at
+    proof stays_cut_off(ours, theirs, tolerance, step, step + 1, at)
     while not is_near(cell, drawn, tolerance) {
+      invariant near <= at < theirs.size
+        and drawn == theirs[at]
+        and segment.remaining() == theirs[at + 1..]
+      invariant at == near or can_reach(ours, theirs, tolerance, step, at - 1)
+      invariant is_cut_off(ours, theirs, tolerance, step + 1, at)
+      decreases theirs.size - at
+
+      prove is_cut_off(ours, theirs, tolerance, step + 1, at + 1)
+
       // The segment has to move on, and the chain has to wait for it.
-      if not is_near(previous, drawn, tolerance) { return false }
-      drawn = segment.next() else return false
+      if not is_near(previous, drawn, tolerance) {
+        proof is_left_behind(ours, theirs, heading, tolerance, step, near, at)
+        proof stays_cut_off(ours, theirs, tolerance, step + 1, ours.size - 1, theirs.size)
+        return false
+      }
+
+      prove can_reach(ours, theirs, tolerance, step, at)
+      drawn = segment.next() else {
+        proof stays_cut_off(ours, theirs, tolerance, step + 1, ours.size - 1, theirs.size)
+        return false
+      }
+
+      spec at += 1
     }
 
     previous = cell
   }
 
   // What's left of the segment only gets nearer to the piece's last cell.
+  proof catches_up(ours, theirs, heading, tolerance, at)
   true
 }
 

@@ -256,7 +256,7 @@ proof fn advancing_keeps_rounding(
   claim Ramp(from, to, steps, tie, index).advanced() == Ramp(from, to, steps, tie, index + 1)
 }
 
-proof fn goes_one_way(segment: Segment) {
+internal proof fn goes_one_way(segment: Segment) {
   claim keeps_heading(segment.drawn(), segment.from.offset_to(segment.to))
 
   prove every j in 0..segment.size() {
