@@ -1,6 +1,14 @@
 // A chain of neighboring cells, such as a stroke or a shape's outline.
 
-part runs, tangents, corners, pieces, reading, fitting, proofs/run_laws, proofs/cover_laws
+part runs
+part tangents
+part corners
+part pieces
+part reading
+part fitting
+part proofs/run_laws
+part proofs/cover_laws
+part proofs/fit_laws
 
 import ./band { Band }
 import ./grid { Cell, Connectivity, Offset }

@@ -1,11 +1,17 @@
 // Chooses the vertices of a polyline that fits a chain.
 
-import ./chain { Chain, Way }
+part proofs/vertex_laws
+
+import ./chain { Chain, Way, one_step_fits }
 import ./grid { Cell }
 
 // Returns, for each cell, whether it's a vertex.
 internal fn choose_vertices(chain: Chain, tolerance: Int) -> List<Bool> {
   require chain.size() >= 2, tolerance >= 0
+  claim all_fit(chain, result, tolerance) and none_is_spare(chain, result, tolerance)
+  claim if fits_whole(chain, tolerance) { is_uncut(chain, result) }
+  claim never panics
+  claim terminates
 
   var cuts = Cuts { chain, tolerance, is_vertex: split_until_it_fits(chain, tolerance) }
   cuts.drop_spares()
@@ -24,6 +30,10 @@ type Pending { to: Size, limit: Size }
 // So the limit on a part's length shrinks by a third at each level, after the first few.
 fn split_until_it_fits(chain: Chain, tolerance: Int) -> List<Bool> {
   require chain.size() >= 2, tolerance >= 0
+  claim all_fit(chain, result, tolerance)
+  claim if fits_whole(chain, tolerance) { is_uncut(chain, result) }
+  claim never panics
+  claim terminates
 
   var is_vertex = List.filled(chain.size(), false)
   is_vertex[0] = true
@@ -31,10 +41,29 @@ fn split_until_it_fits(chain: Chain, tolerance: Int) -> List<Bool> {
   end = if chain.is_closed { 0 } else { chain.size() - 1 }
   var from = 0, pending: List<Pending> = [Pending { to: end, limit: 8 * chain.size() }]
   while pending.pop() is some(Pending { to, limit }) {
+    invariant 0 <= from < chain.size() and is_vertex.size == chain.size()
+    invariant is_in_order(chain, from, pending)
+    invariant if pending.size > 0 {
+      fit_so_far(chain, is_vertex, tolerance, from)
+    } else {
+      all_fit(chain, is_vertex, tolerance)
+    }
+
+    invariant if fits_whole(chain, tolerance) {
+      if pending.size > 0 { from == 0 and pending.size == 1 } else { is_uncut(chain, is_vertex) }
+    }
+
+    decreases (
+      if pending.size > 0 { chain.size() - from } else { 0 },
+      if pending.size > 0 { chain.steps_between(from, pending[pending.size - 1].to) } else { 0 },
+    )
+
     if chain.fits(from, to, tolerance) {
+      proof adding_a_piece(chain, is_vertex, tolerance, from, to)
       is_vertex[to] = true
       from = to
     } else {
+      proof one_step_fits(chain, from, to, tolerance)
       shorter = limit - limit / 3
       pending.push(Pending { to, limit: shorter })
       pending.push(Pending { to: sharpest_bend(chain, from, to, limit), limit: shorter })
@@ -49,6 +78,9 @@ fn split_until_it_fits(chain: Chain, tolerance: Int) -> List<Bool> {
 // even if one side is far longer than the other, and at the tip where the piece goes back.
 fn sharpest_bend(chain: Chain, from: Size, to: Size, limit: Size) -> Size {
   require chain.has_piece(from, to), 2 <= chain.steps_between(from, to) <= 2 * limit
+  claim result < chain.size() and is_between(from, result, to)
+  claim chain.steps_between(from, result) <= limit and chain.steps_between(result, to) <= limit
+  claim never panics
 
   steps = chain.steps_between(from, to)
   (start, end) = (chain.cells[from], chain.cells[to])
@@ -70,35 +102,91 @@ fn length(from: Cell, to: Cell) -> F64 {
 
 // A chain that's cut into pieces, all of which fit.
 type Cuts { chain: read Chain, tolerance: Int, is_vertex: List<Bool> }
+  claim @chain.size() >= 2 and @tolerance >= 0 and all_fit(@chain, @is_vertex, @tolerance)
 
 // Returns the next vertex one way, which is the same one if it's alone.
 fn Cuts.next(self, vertex: Size, way: Way) -> Size {
+  require vertex < @chain.size(), @is_vertex[vertex]
+  claim if way == :forward {
+    is_cut(@is_vertex, vertex, result)
+  } else {
+    is_cut(@is_vertex, result, vertex)
+  }
+
+  claim never panics
+  claim terminates
+
   step = if way == :forward { 1 } else { @chain.size() - 1 }
   var index = @chain.onward(vertex, step)
-  while not @is_vertex[index] { index = @chain.onward(index, step) }
+  while not @is_vertex[index] {
+    invariant index < @chain.size()
+    invariant if way == :forward {
+      is_clear(@is_vertex, vertex, index)
+    } else {
+      is_clear(@is_vertex, index, vertex)
+    }
+
+    decreases @chain.size() - steps_away(@chain, vertex, index, way)
+
+    index = @chain.onward(index, step)
+  }
+
   index
+}
+
+fn Cuts.is_end(self, index: Size) -> Bool {
+  not @chain.is_closed and (index == 0 or index == @chain.size() - 1)
 }
 
 // Whether there's a vertex at an index that joins two pieces. An open chain's ends don't, and nor
 // does a lone vertex.
 fn Cuts.is_join(self, index: Size) -> Bool {
-  @is_vertex[index]
-    and if @chain.is_closed {
-      @next(index, :forward) != index
-    } else {
-      0 < index < @chain.size() - 1
-    }
+  require index < @chain.size()
+
+  @is_vertex[index] and not @is_end(index) and @next(index, :forward) != index
 }
 
 // Sweeps to and fro until no vertex is spare.
 fn Cuts.drop_spares(edit self) {
-  while @sweep(:forward) { _ = @sweep(:backward) }
+  claim none_is_spare(@chain, @is_vertex, @tolerance)
+  claim is_among(@is_vertex, old @is_vertex)
+  claim never panics
+  claim terminates
+
+  while @sweep(:forward) {
+    invariant is_among(@is_vertex, old @is_vertex)
+    decreases @is_vertex.count_of(true)
+
+    _ = @sweep(:backward)
+  }
 }
 
 // Returns whether any vertex was dropped.
 fn Cuts.sweep(edit self, way: Way) -> Bool {
+  claim is_among(@is_vertex, old @is_vertex)
+  claim if result {
+    @is_vertex.count_of(true) < (old @is_vertex).count_of(true)
+  } else {
+    @is_vertex == old @is_vertex
+  }
+
+  claim if not result and way == :forward { none_is_spare(@chain, @is_vertex, @tolerance) }
+  claim never panics
+  claim terminates
+
   var has_dropped = false
   for i in 0..@chain.size() {
+    invariant is_among(@is_vertex, old @is_vertex)
+    invariant if has_dropped {
+      @is_vertex.count_of(true) < (old @is_vertex).count_of(true)
+    } else {
+      @is_vertex == old @is_vertex
+    }
+
+    invariant has_dropped
+      or way != :forward
+      or every from in 0..i { next_is_needed(@chain, @is_vertex, @tolerance, from) }
+
     index = if way == :forward { i } else { @chain.size() - 1 - i }
     if @is_vertex[index] and @lengthen(index, way) { has_dropped = true }
   }
@@ -110,16 +198,52 @@ fn Cuts.sweep(edit self, way: Way) -> Bool {
 // as long as it fits. Returns whether it grew. Going one at a time would take quadratic time where
 // a chain circles near one vertex, since each drop there makes just the next vertex spare.
 fn Cuts.lengthen(edit self, anchor: Size, way: Way) -> Bool {
+  require anchor < @chain.size(), @is_vertex[anchor]
+  claim is_among(@is_vertex, old @is_vertex)
+  claim if result {
+    @is_vertex.count_of(true) < (old @is_vertex).count_of(true)
+  } else {
+    @is_vertex == old @is_vertex
+  }
+
+  claim if not result and way == :forward { next_is_needed(@chain, @is_vertex, @tolerance, anchor) }
+  claim never panics
+  claim terminates
+
   var end = @next(anchor, way), count = 1, has_grown = false
-  while end != anchor and @is_join(end) {
-    for _ in 0..count {
-      if end == anchor or not @is_join(end) { break }
+  while end != anchor and not @is_end(end) {
+    invariant end < @chain.size() and @is_vertex[end] and @is_vertex[anchor]
+    invariant is_among(@is_vertex, old @is_vertex)
+    invariant if has_grown {
+      @is_vertex.count_of(true) < (old @is_vertex).count_of(true)
+    } else {
+      @is_vertex == old @is_vertex and count == 1
+    }
+
+    invariant has_grown or way != :forward or is_cut(@is_vertex, anchor, end)
+    invariant end == anchor
+      or @is_end(end)
+      or (1 <= count <= steps_away(@chain, anchor, end, way) and is_ahead(@chain, anchor, end, way))
+    decreases @chain.size() - steps_away(@chain, anchor, end, way)
+
+    spec passed = end
+    for done in 0..count {
+      invariant end < @chain.size() and @is_vertex[end] and is_ahead(@chain, anchor, end, way)
+      invariant steps_away(@chain, anchor, end, way)
+        >= steps_away(@chain, anchor, passed, way) + done
+      invariant done > 0 or end == passed
+      invariant done != 1 or way != :forward or is_cut(@is_vertex, passed, end)
+
+      if end == anchor or @is_end(end) { break }
       end = @next(end, way)
     }
 
     (from, to) = if way == :forward { (anchor, end) } else { (end, anchor) }
     if not @chain.fits(from, to, @tolerance) { break }
+    prove is_between(from, passed, to)
+    spec before = @is_vertex
     @clear_between(from, to)
+    proof fewer_are_left(before, @is_vertex, passed)
     has_grown = true
     count *= 2
   }
@@ -128,14 +252,37 @@ fn Cuts.lengthen(edit self, anchor: Size, way: Way) -> Bool {
 }
 
 fn Cuts.clear_between(edit self, from: Size, to: Size) {
-  for step in 1..@chain.steps_between(from, to) { @is_vertex[@chain.onward(from, step)] = false }
+  proved require @chain.has_piece(from, to), @is_vertex[from], @is_vertex[to]
+  proved require @chain.piece_fits(from, to, @tolerance)
+  claim is_recut(old @is_vertex, @is_vertex, from, none, to)
+  claim never panics
+
+  for step in 1..@chain.steps_between(from, to) {
+    invariant @is_vertex.size == @chain.size()
+    invariant every k in 0..@is_vertex.size {
+      @is_vertex[k]
+        == ((old @is_vertex)[k]
+          and not (is_between(from, k, to) and @chain.steps_between(from, k) < step))
+    }
+
+    @is_vertex[@chain.onward(from, step)] = false
+  }
+
+  proof joining_keeps_the_fit(@chain, old @is_vertex, @is_vertex, @tolerance, from, to)
 }
 
 // Moves each vertex to the sharpest bend between its neighbors, if both of its pieces would still
 // fit. One that was chosen for a longer piece, or as a loop's start, can be a little off a corner.
 fn Cuts.settle(edit self) {
+  claim if is_uncut(@chain, old @is_vertex) { @is_vertex == old @is_vertex }
+  claim never panics
+  claim terminates
+
   var resume = 0, previous: Size? = none
   for index in 0..@chain.size() {
+    invariant all_fit(@chain, @is_vertex, @tolerance)
+    invariant if is_uncut(@chain, old @is_vertex) { @is_vertex == old @is_vertex }
+
     if index < resume or not @is_join(index) { continue }
     (from, to) = (@next(index, :backward), @next(index, :forward))
     bend = sharpest_bend(@chain, from, to, @chain.size())
@@ -143,8 +290,10 @@ fn Cuts.settle(edit self) {
     // If each vertex could go back past where the last one was, one piece could grow all the way.
     room = @chain.steps_between(previous else from, to)
     if bend != index and @chain.steps_between(bend, to) < room and @fits_through(from, bend, to) {
+      spec before = @is_vertex
       @is_vertex[index] = false
       @is_vertex[bend] = true
+      proof recutting_keeps_the_fit(@chain, before, @is_vertex, @tolerance, from, bend, to)
     }
 
     (resume, previous) = (to, index)
@@ -157,16 +306,25 @@ const merge_reach = 3
 // Replaces two vertices with one, where a cell near either will do for both. A ragged corner's
 // sharpest bend can stick out so far that a side from it needs a second vertex.
 fn Cuts.merge_pairs(edit self) {
+  claim if is_uncut(@chain, old @is_vertex) { @is_vertex == old @is_vertex }
+  claim never panics
+  claim terminates
+
   var resume = 0
   for first in 0..@chain.size() {
+    invariant all_fit(@chain, @is_vertex, @tolerance)
+    invariant if is_uncut(@chain, old @is_vertex) { @is_vertex == old @is_vertex }
+
     if first < resume or not @is_join(first) { continue }
     (from, second) = (@next(first, :backward), @next(first, :forward))
     if second == from or not @is_join(second) { continue }
     to = @next(second, :forward)
     if @stand_in(from, first, second, to) is some(index) {
+      spec before = @is_vertex
       @is_vertex[first] = false
       @is_vertex[second] = false
       @is_vertex[index] = true
+      proof recutting_keeps_the_fit(@chain, before, @is_vertex, @tolerance, from, index, to)
       resume = to
     }
   }
@@ -174,6 +332,16 @@ fn Cuts.merge_pairs(edit self) {
 
 // Returns a cell near the second or third of four vertices that could replace both.
 fn Cuts.stand_in(self, from: Size, first: Size, second: Size, to: Size) -> Size? {
+  require @chain.has_piece(from, to)
+  claim if result is some(index) {
+    index < @chain.size()
+      and is_between(from, index, to)
+      and @chain.piece_fits(from, index, @tolerance)
+      and @chain.piece_fits(index, to, @tolerance)
+  }
+
+  claim never panics
+
   (one, other) = (@chain.steps_between(from, first), @chain.steps_between(from, second))
   for step in 1..@chain.steps_between(from, to) {
     if min((step - one).abs(), (step - other).abs()) > merge_reach { continue }

@@ -1,0 +1,190 @@
+// What each stage of choosing vertices keeps true. `marks` says which cells are vertices.
+
+part of vertices
+
+// Whether an index is inside a piece, and isn't one of its ends.
+internal spec fn is_between(from: Int, index: Int, to: Int) -> Bool {
+  if from < to { from < index < to } else { index > from or index < to }
+}
+
+internal spec fn is_clear(marks: [Bool], from: Int, to: Int) -> Bool {
+  every index in 0..marks.size {
+    if is_between(from, index, to) { not marks[index] }
+  }
+}
+
+// Whether one vertex is the next after another.
+internal spec fn is_cut(marks: [Bool], from: Int, to: Int) -> Bool {
+  0 <= from < marks.size
+    and 0 <= to < marks.size
+    and marks[from]
+    and marks[to]
+    and is_clear(marks, from, to)
+}
+
+internal spec fn all_fit(chain: Chain, marks: [Bool], tolerance: Int) -> Bool {
+  marks.size == chain.size()
+    and marks.size > 0
+    and (if chain.is_closed {
+      any index in 0..marks.size { marks[index] }
+    } else {
+      marks[0] and marks[marks.size - 1]
+    })
+    and every from in 0..marks.size {
+      every to in 0..marks.size {
+        if is_cut(marks, from, to) and (from < to or chain.is_closed) {
+          chain.piece_fits(from, to, tolerance)
+        }
+      }
+    }
+}
+
+internal spec fn none_is_spare(chain: Chain, marks: [Bool], tolerance: Int) -> Bool {
+  every from in 0..marks.size { next_is_needed(chain, marks, tolerance, from) }
+}
+
+internal spec fn next_is_needed(chain: Chain, marks: [Bool], tolerance: Int, from: Int) -> Bool {
+  every middle in 0..marks.size {
+    every to in 0..marks.size {
+      if is_cut(marks, from, middle)
+          and is_cut(marks, middle, to)
+          and (if chain.is_closed { from != middle } else { from < middle < to }) {
+        not chain.piece_fits(from, to, tolerance)
+      }
+    }
+  }
+}
+
+internal spec fn fits_whole(chain: Chain, tolerance: Int) -> Bool {
+  not chain.is_closed and chain.piece_fits(0, chain.size() - 1, tolerance)
+}
+
+internal spec fn is_uncut(chain: Chain, marks: [Bool]) -> Bool {
+  not chain.is_closed and every index in 1..marks.size - 1 { not marks[index] }
+}
+
+// Whether every piece up to a vertex fits, and there's none after it yet.
+spec fn fit_so_far(chain: Chain, marks: [Bool], tolerance: Int, last: Int) -> Bool {
+  0 <= last < marks.size
+    and marks[0]
+    and marks[last]
+    and (every index in last + 1..marks.size { not marks[index] })
+    and every from in 0..marks.size {
+      every to in 0..marks.size {
+        if is_cut(marks, from, to) and from < to { chain.piece_fits(from, to, tolerance) }
+      }
+    }
+}
+
+// Whether the pending pieces, from the last of them, lead from a vertex to the chain's end.
+spec fn is_in_order(chain: Chain, from: Int, pending: [Pending]) -> Bool {
+  (pending.size == 0 or pending[0].to == if chain.is_closed { 0 } else { chain.size() - 1 })
+    and (every k in 1..pending.size {
+      0 < pending[k].to and is_pending(chain, pending[k].to, pending[k - 1])
+    })
+    and (pending.size == 0 or is_pending(chain, from, pending[pending.size - 1]))
+}
+
+spec fn is_pending(chain: Chain, from: Int, piece: Pending) -> Bool {
+  to = if piece.to == 0 and chain.is_closed { chain.size() } else { piece.to }
+  piece.to < chain.size() and 0 < to - from <= 2 * piece.limit
+}
+
+proof fn adding_a_piece(chain: Chain, marks: [Bool], tolerance: Int, from: Int, to: Int) {
+  spec more = marks.with_item_at(to, true)
+
+  require marks.size == chain.size(), fit_so_far(chain, marks, tolerance, from)
+  require from < to < marks.size or (to == 0 and chain.is_closed),
+    chain.piece_fits(from, to, tolerance)
+
+  claim if from < to { fit_so_far(chain, more, tolerance, to) }
+  claim if to == (if chain.is_closed { 0 } else { chain.size() - 1 }) {
+    all_fit(chain, more, tolerance)
+  }
+
+  prove every a in 0..marks.size {
+    every b in 0..marks.size {
+      if is_cut(more, a, b) and (a < b or to == 0) {
+        is_cut(marks, a, b) and a < b or (a == from and b == to)
+      }
+    }
+  }
+}
+
+spec fn steps_away(chain: Chain, from: Int, to: Int, way: Way) -> Int {
+  ahead = if way == :forward { to - from } else { from - to }
+  if ahead > 0 { ahead } else { ahead + chain.size() }
+}
+
+// Whether going one way leads from one index to another.
+spec fn is_ahead(chain: Chain, from: Int, to: Int, way: Way) -> Bool {
+  chain.is_closed or if way == :forward { from < to } else { to < from }
+}
+
+spec fn is_among(fewer: [Bool], marks: [Bool]) -> Bool {
+  fewer.size == marks.size and every index in 0..marks.size { marks[index] or not fewer[index] }
+}
+
+proof fn fewer_are_left(marks: [Bool], fewer: [Bool], dropped: Int) {
+  require is_among(fewer, marks)
+  claim fewer.count_of(true) <= marks.count_of(true)
+  claim if 0 <= dropped < marks.size and marks[dropped] and not fewer[dropped] {
+    fewer.count_of(true) < marks.count_of(true)
+  }
+
+  last = marks.size - 1
+  if last >= 0 { fewer_are_left(marks[..last], fewer[..last], dropped) }
+}
+
+// Whether the vertices inside a piece were replaced by one, or by none.
+spec fn is_recut(before: [Bool], after: [Bool], from: Int, middle: Int?, to: Int) -> Bool {
+  after.size == before.size and every index in 0..after.size {
+    after[index] == if is_between(from, index, to) { middle == index } else { before[index] }
+  }
+}
+
+proof fn joining_keeps_the_fit(
+  chain: Chain,
+  before: [Bool],
+  after: [Bool],
+  tolerance: Int,
+  from: Int,
+  to: Int,
+) {
+  require all_fit(chain, before, tolerance), chain.has_piece(from, to), before[from], before[to]
+  require is_recut(before, after, from, none, to), chain.piece_fits(from, to, tolerance)
+  claim all_fit(chain, after, tolerance)
+
+  prove after[from] and after[to]
+  prove every a in 0..after.size {
+    every b in 0..after.size {
+      if is_cut(after, a, b) { is_cut(before, a, b) or (a == from and b == to) }
+    }
+  }
+}
+
+proof fn recutting_keeps_the_fit(
+  chain: Chain,
+  before: [Bool],
+  after: [Bool],
+  tolerance: Int,
+  from: Int,
+  middle: Int,
+  to: Int,
+) {
+  require all_fit(chain, before, tolerance), chain.has_piece(from, to), before[from], before[to]
+  require 0 <= middle < before.size,
+    is_between(from, middle, to),
+    is_recut(before, after, from, middle, to)
+  require chain.piece_fits(from, middle, tolerance), chain.piece_fits(middle, to, tolerance)
+  claim all_fit(chain, after, tolerance)
+
+  prove after[from] and after[middle] and after[to]
+  prove every a in 0..after.size {
+    every b in 0..after.size {
+      if is_cut(after, a, b) {
+        is_cut(before, a, b) or (a == from and b == middle) or (a == middle and b == to)
+      }
+    }
+  }
+}
