@@ -12,15 +12,18 @@ part proofs/fit_laws
 
 import ./band { Band }
 import ./grid { Cell, Connectivity, Offset }
-import ./polyline { Polyline }
+import ./polyline { Polyline, segment_is_reversible }
 import ./segment { Segment, goes_one_way, joins_its_ends }
 import ./straight {
   Strip, band_shows_straight, is_heading_of, is_narrowest, is_straight, part_is_straight,
 }
 import ./tracker { Tracker, slope_is_the_heading }
-import ./vertices { choose_vertices }
+import ./vertices {
+  all_fit, choose_vertices, fits_whole, is_cut, is_join, is_uncut, next_is_needed, none_is_spare,
+}
 import ./walking {
   can_reach, catches_up, is_cut_off, is_left_behind, is_within, stays_cut_off, walk_together,
+  walks_backward_too,
 }
 
 pub type Chain {

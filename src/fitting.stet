@@ -30,10 +30,26 @@ pub fn Chain.fit(self, tolerance: Int) -> Fitting fails NegativeTolerance {
 // order that it meets them, so it's given the same order however the chain was written down.
 fn mark_vertices(chain: Chain, tolerance: Int) -> List<Bool> {
   require tolerance >= 0
+  claim result.size == chain.size()
+  claim if chain.size() > 0 { all_fit(chain, result, tolerance) }
+  claim none_is_spare(chain, result, tolerance)
+  claim if fits_whole(chain, tolerance) { is_uncut(chain, result) }
+  claim never panics
+  claim terminates
 
-  if chain.size() <= 1 { return List.filled(chain.size(), true) }
+  if chain.size() <= 1 {
+    prove if chain.has_piece(0, 0) { chain.piece_fits(0, 0, tolerance) } by {
+      one_step_fits(chain, 0, 0, tolerance)
+    }
+
+    return List.filled(chain.size(), true)
+  }
 
   reading = least_reading(chain)
-  chosen = choose_vertices(reading.of(chain), tolerance)
-  List.filled_by(chain.size(), index => chosen[reading.position(chain, index)])
+  copied = reading.of(chain)
+  chosen = choose_vertices(copied, tolerance)
+  marks = List.filled_by(chain.size(), index => chosen[reading.position(chain, index)])
+  proof reading_keeps_the_fit(chain, reading, copied, marks, chosen, tolerance)
+  proof reading_keeps_a_fit(chain, reading, copied, tolerance, 0, chain.size() - 1)
+  marks
 }

@@ -26,6 +26,9 @@ fn Reading.position(self, chain: Chain, index: Size) -> Size {
 // the same cells.
 fn least_reading(chain: Chain) -> Reading {
   require chain.size() > 0
+  claim result.suits(chain)
+  claim never panics
+  claim terminates
 
   forward = Reading { start: least_start(chain, :forward), way: :forward }
   backward = Reading { start: least_start(chain, :backward), way: :backward }
@@ -43,6 +46,9 @@ fn least_reading(chain: Chain) -> Reading {
 // Returns where the least reading one way starts, in linear time even if a loop repeats itself.
 fn least_start(chain: Chain, way: Way) -> Size {
   require chain.size() > 0
+  claim Reading { start: result, way }.suits(chain)
+  claim never panics
+  claim terminates
 
   if not chain.is_closed {
     return if way == :forward { 0 } else { chain.size() - 1 }
@@ -50,6 +56,9 @@ fn least_start(chain: Chain, way: Way) -> Size {
 
   var best = 0, rival = 1, matched = 0
   while rival < chain.size() and matched < chain.size() {
+    invariant 0 <= best < rival <= 2 * chain.size() + 1 and 0 <= matched <= chain.size()
+    decreases (2 * chain.size() + 1 - rival, chain.size() - matched)
+
     ours = chain.cell(way.step * (best + matched))
     theirs = chain.cell(way.step * (rival + matched))
     if ours == theirs {
@@ -75,6 +84,11 @@ fn precedes(a: Cell, b: Cell) -> Bool { (a.x, a.y) < (b.x, b.y) }
 
 // Returns the chain with its cells in a reading's order.
 fn Reading.of(self, chain: Chain) -> Chain {
+  proved require @suits(chain)
+  claim @gives(chain, result)
+  claim never panics
+
   cells = List.filled_by(chain.size(), position => chain.cells[@index(chain, position)])
+  proof reading_has_no_gap(chain, self, cells)
   Chain { cells, connectivity: chain.connectivity, is_closed: chain.is_closed }
 }

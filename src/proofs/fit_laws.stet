@@ -15,3 +15,159 @@ internal proof fn one_step_fits(chain: Chain, from: Int, to: Int, tolerance: Int
     prove walk_together(chain.piece(from, to), segment.drawn(), tolerance)
   }
 }
+
+spec fn Reading.suits(self, chain: Chain) -> Bool {
+  @start < chain.size()
+    and (chain.is_closed or @start == if @way == :forward { 0 } else { chain.size() - 1 })
+}
+
+// The same as `position`, for an index of any size.
+spec fn Reading.place(self, size: Int, index: Int) -> Int {
+  ahead = if @way == :forward { index - @start } else { @start - index }
+  if ahead >= 0 { ahead } else { ahead + size }
+}
+
+spec fn Reading.gives(self, chain: Chain, copied: Chain) -> Bool {
+  @suits(chain)
+    and copied.size() == chain.size()
+    and copied.connectivity == chain.connectivity
+    and copied.is_closed == chain.is_closed
+    and every index in 0..chain.size() {
+      copied.cells[@place(chain.size(), index)] == chain.cells[index]
+    }
+}
+
+proof fn reading_has_no_gap(chain: Chain, reading: Reading, cells: [Cell]) {
+  require reading.suits(chain), cells.size == chain.size()
+  require every position in 0..cells.size {
+    cells[position] == chain.cells[reading.index(chain, position)]
+  }
+
+  claim if chain.is_closed {
+    is_loop(cells, chain.connectivity)
+  } else {
+    is_linked(cells, chain.connectivity)
+  }
+
+  prove every index in 0..cells.size {
+    if index + 1 < cells.size or (chain.is_closed and cells.size > 1) {
+      chain.connectivity.distance(chain.cells[index], chain.cells[chain.onward(index, 1)]) == 1
+    }
+  } by {
+    prove (chain.cells + [chain.cells[0]])[index + 1] == chain.cells[chain.onward(index, 1)]
+  }
+}
+
+proof fn reading_keeps_a_fit(
+  chain: Chain,
+  reading: Reading,
+  copied: Chain,
+  tolerance: Int,
+  from: Int,
+  to: Int,
+) {
+  spec (start, end) = (reading.place(chain.size(), from), reading.place(chain.size(), to))
+
+  require reading.gives(chain, copied), chain.has_piece(from, to)
+
+  claim chain.piece_fits(from, to, tolerance)
+    == if reading.way == :forward {
+      copied.piece_fits(start, end, tolerance)
+    } else {
+      copied.piece_fits(end, start, tolerance)
+    }
+
+  piece = chain.piece(from, to)
+  segment = Segment(chain.cells[from], chain.cells[to], chain.connectivity)
+  prove every step in 0..piece.size { piece[step] == chain.cells[chain.onward(from, step)] }
+  if reading.way == :forward {
+    prove every step in 0..piece.size {
+      reading.place(chain.size(), chain.onward(from, step)) == copied.onward(start, step)
+    }
+
+    prove copied.piece(start, end) == piece
+  } else {
+    prove every step in 0..piece.size {
+      reading.place(chain.size(), chain.onward(from, piece.size - 1 - step))
+        == copied.onward(end, step)
+    }
+
+    prove copied.piece(end, start) == piece.reversed()
+    segment_is_reversible(segment)
+    walks_backward_too(piece, segment.drawn(), tolerance)
+  }
+}
+
+spec fn Reading.carries(self, marks: [Bool], chosen: [Bool]) -> Bool {
+  @start < marks.size
+    and chosen.size == marks.size
+    and every index in 0..marks.size { marks[index] == chosen[@place(marks.size, index)] }
+}
+
+proof fn reading_keeps_a_cut(reading: Reading, marks: [Bool], chosen: [Bool], from: Int, to: Int) {
+  spec (start, end) = (reading.place(marks.size, from), reading.place(marks.size, to))
+
+  require reading.carries(marks, chosen), is_cut(marks, from, to)
+
+  claim if reading.way == :forward {
+    is_cut(chosen, start, end)
+  } else {
+    is_cut(chosen, end, start)
+  }
+
+  prove every position in 0..marks.size {
+    chosen[position] == marks[reading.source(marks.size, position)]
+  }
+}
+
+// The same as `index`, for a position of any size.
+spec fn Reading.source(self, size: Int, position: Int) -> Int {
+  index = if @way == :forward { @start + position } else { @start + size - position }
+  if index < size { index } else { index - size }
+}
+
+proof fn reading_keeps_the_fit(
+  chain: Chain,
+  reading: Reading,
+  copied: Chain,
+  marks: [Bool],
+  chosen: [Bool],
+  tolerance: Int,
+) {
+  require reading.gives(chain, copied), reading.carries(marks, chosen)
+  require all_fit(copied, chosen, tolerance), none_is_spare(copied, chosen, tolerance)
+  claim all_fit(chain, marks, tolerance) and none_is_spare(chain, marks, tolerance)
+
+  prove every position in 0..marks.size {
+    chosen[position] == marks[reading.source(marks.size, position)]
+  }
+
+  prove every from in 0..marks.size {
+    every to in 0..marks.size {
+      if is_cut(marks, from, to) and chain.has_piece(from, to) {
+        chain.piece_fits(from, to, tolerance)
+      }
+    }
+  } by {
+    if is_cut(marks, from, to) and chain.has_piece(from, to) {
+      reading_keeps_a_cut(reading, marks, chosen, from, to)
+      reading_keeps_a_fit(chain, reading, copied, tolerance, from, to)
+    }
+  }
+
+  prove every from in 0..marks.size {
+    every middle in 0..marks.size {
+      every to in 0..marks.size {
+        if is_join(chain, marks, from, middle, to) { not chain.piece_fits(from, to, tolerance) }
+      }
+    }
+  } by {
+    if is_join(chain, marks, from, middle, to) {
+      reading_keeps_a_cut(reading, marks, chosen, from, middle)
+      reading_keeps_a_cut(reading, marks, chosen, middle, to)
+      reading_keeps_a_fit(chain, reading, copied, tolerance, from, to)
+      prove next_is_needed(copied, chosen, tolerance, reading.place(marks.size, from))
+      prove next_is_needed(copied, chosen, tolerance, reading.place(marks.size, to))
+    }
+  }
+}

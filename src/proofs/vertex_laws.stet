@@ -46,13 +46,16 @@ internal spec fn none_is_spare(chain: Chain, marks: [Bool], tolerance: Int) -> B
 internal spec fn next_is_needed(chain: Chain, marks: [Bool], tolerance: Int, from: Int) -> Bool {
   every middle in 0..marks.size {
     every to in 0..marks.size {
-      if is_cut(marks, from, middle)
-          and is_cut(marks, middle, to)
-          and (if chain.is_closed { from != middle } else { from < middle < to }) {
-        not chain.piece_fits(from, to, tolerance)
-      }
+      if is_join(chain, marks, from, middle, to) { not chain.piece_fits(from, to, tolerance) }
     }
   }
+}
+
+// Whether `middle` is a vertex that could be spare, and the other two are its neighbors.
+internal spec fn is_join(chain: Chain, marks: [Bool], from: Int, middle: Int, to: Int) -> Bool {
+  is_cut(marks, from, middle)
+    and is_cut(marks, middle, to)
+    and if chain.is_closed { from != middle } else { from < middle < to }
 }
 
 internal spec fn fits_whole(chain: Chain, tolerance: Int) -> Bool {
