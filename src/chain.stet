@@ -8,11 +8,11 @@ part reading
 part fitting
 part proofs/run_laws
 part proofs/cover_laws
-part proofs/fit_laws
+part proofs/fit_laws, proofs/drawing_laws
 
 import ./band { Band }
 import ./grid { Cell, Connectivity, Offset }
-import ./polyline { Polyline, segment_is_reversible }
+import ./polyline { Polyline, joined, joined_has_its_ends, joined_is_linked, segment_is_reversible }
 import ./segment { Segment, goes_one_way, joins_its_ends }
 import ./straight {
   Strip, band_shows_straight, is_heading_of, is_narrowest, is_straight, part_is_straight,
@@ -22,8 +22,8 @@ import ./vertices {
   all_fit, choose_vertices, fits_whole, is_cut, is_join, is_uncut, next_is_needed, none_is_spare,
 }
 import ./walking {
-  can_reach, catches_up, is_cut_off, is_left_behind, is_within, stays_cut_off, walk_together,
-  walks_backward_too,
+  always_moves, can_reach, catches_up, is_cut_off, is_left_behind, is_within, keeps_in_step,
+  stays_cut_off, walk_together, walks_backward_too, walks_join,
 }
 
 pub type Chain {

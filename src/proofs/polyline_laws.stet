@@ -34,7 +34,7 @@ pub proof fn joined_has_its_ends(vertices: [Cell], connectivity: Connectivity) {
   }
 }
 
-proof fn joined_is_linked(vertices: [Cell], connectivity: Connectivity) {
+pub proof fn joined_is_linked(vertices: [Cell], connectivity: Connectivity) {
   claim is_linked(joined(vertices, connectivity), connectivity)
 
   last = vertices.size - 1
@@ -88,7 +88,7 @@ proof fn joined_is_reversible(vertices: [Cell], connectivity: Connectivity) {
   }
 }
 
-pub proof fn reversing_a_join(head: [Cell], tail: [Cell]) {
+proof fn reversing_a_join(head: [Cell], tail: [Cell]) {
   require head.size > 0, tail.size > 0, head[head.size - 1] == tail[0]
   claim (head + tail[1..]).reversed() == tail.reversed() + head.reversed()[1..]
 }
