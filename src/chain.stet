@@ -8,7 +8,8 @@ part reading
 part fitting
 part proofs/run_laws
 part proofs/cover_laws
-part proofs/fit_laws, proofs/drawing_laws
+part proofs/fit_laws
+part proofs/drawing_laws
 
 import ./band { Band }
 import ./grid { Cell, Connectivity, Offset }
@@ -22,8 +23,8 @@ import ./vertices {
   all_fit, choose_vertices, fits_whole, is_cut, is_join, is_uncut, next_is_needed, none_is_spare,
 }
 import ./walking {
-  always_moves, can_reach, catches_up, is_cut_off, is_left_behind, is_within, keeps_in_step,
-  stays_cut_off, walk_together, walks_backward_too, walks_join,
+  can_reach, catches_up, is_cut_off, is_left_behind, is_within, keeps_in_step, stays_cut_off,
+  walk_together, walks_backward_too, walks_join,
 }
 
 pub type Chain {

@@ -47,6 +47,7 @@ pub fn Chain.fit(self, tolerance: Int) -> Fitting fails NegativeTolerance {
   is_vertex = mark_vertices(self, tolerance)
   var indexes = List<Size>()
   for index in 0..@size() {
+    // Each index in the list is the next vertex after the one before it.
     invariant lists_the_marks(indexes, is_vertex, index)
 
     if is_vertex[index] { indexes.push(index) }
@@ -74,13 +75,7 @@ fn mark_vertices(chain: Chain, tolerance: Int) -> List<Bool> {
   claim never panics
   claim terminates
 
-  if chain.size() <= 1 {
-    prove if chain.has_piece(0, 0) { chain.piece_fits(0, 0, tolerance) } by {
-      one_step_fits(chain, 0, 0, tolerance)
-    }
-
-    return List.filled(chain.size(), true)
-  }
+  if chain.size() <= 1 { return List.filled(chain.size(), true) }
 
   reading = least_reading(chain)
   copied = reading.of(chain)

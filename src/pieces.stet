@@ -37,9 +37,9 @@ pub spec fn Chain.piece_fits(self, from: Int, to: Int, tolerance: Int) -> Bool {
     )
 }
 
-// A segment never turns back, so those of its cells that are near any one cell are consecutive. So
-// it's never wrong for the segment to wait as long as it can, and one walk settles the question,
-// however large the tolerance is.
+// Whether a piece fits. A segment never turns back, so those of its cells that are near any one
+// cell are consecutive. That makes it safe for the segment to wait as long as it can, so one walk
+// settles the question, however large the tolerance is.
 internal fn Chain.fits(self, from: Int, to: Int, tolerance: Int) -> Bool {
   require @has_piece(from, to), tolerance >= 0
   claim result == @piece_fits(from, to, tolerance)
@@ -60,6 +60,8 @@ internal fn Chain.fits(self, from: Int, to: Int, tolerance: Int) -> Bool {
       and drawn == theirs[at]
       and segment.remaining() == theirs[at + 1..]
     invariant previous == ours[step] and can_reach(ours, theirs, tolerance, step, at)
+
+    // The segment is as far behind as any walk could have left it.
     invariant is_cut_off(ours, theirs, tolerance, step, at)
 
     cell = @cells[@onward(from, step + 1)]
@@ -83,7 +85,6 @@ internal fn Chain.fits(self, from: Int, to: Int, tolerance: Int) -> Bool {
         return false
       }
 
-      prove can_reach(ours, theirs, tolerance, step, at)
       drawn = segment.next() else {
         proof stays_cut_off(ours, theirs, tolerance, step + 1, ours.size - 1, theirs.size)
         return false

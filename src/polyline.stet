@@ -55,9 +55,6 @@ internal fn Polyline.through(
   var starts: List<Int> = [0], size = 0
   for side, from in vertices {
     invariant starts.size == side + 1 and starts[0] == 0 and starts[side] == size
-    invariant every i in 0..side {
-      starts[i + 1] == start_after(vertices, connectivity, is_closed, i, starts[i])
-    }
 
     invariant every j in 0..starts.size {
       every i in 0..=j { starts[i] <= starts[j] }
@@ -145,7 +142,6 @@ pub fn Polyline.cells(self) -> PolylineCells {
   claim result.remaining() == @drawn()
   claim never panics
 
-  proof sides_add_up(self, @vertices.size)
   PolylineCells { polyline: self, window: none, current: none, next_side: 0 }
 }
 
@@ -154,7 +150,6 @@ pub fn Polyline.cells_in(self, rect: Rect) -> PolylineCells {
   claim result.remaining() == @drawn().filter(cell => rect.holds(cell))
   claim never panics
 
-  proof sides_add_up(self, @vertices.size)
   PolylineCells { polyline: self, window: rect, current: none, next_side: 0 }
 }
 

@@ -89,6 +89,5 @@ fn Reading.of(self, chain: Chain) -> Chain {
   claim never panics
 
   cells = List.filled_by(chain.size(), position => chain.cells[@index(chain, position)])
-  proof reading_has_no_gap(chain, self, cells)
   Chain { cells, connectivity: chain.connectivity, is_closed: chain.is_closed }
 }

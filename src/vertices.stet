@@ -119,7 +119,6 @@ fn Cuts.next(self, vertex: Size, way: Way) -> Size {
   step = if way == :forward { 1 } else { @chain.size() - 1 }
   var index = @chain.onward(vertex, step)
   while not @is_vertex[index] {
-    invariant index < @chain.size()
     invariant if way == :forward {
       is_clear(@is_vertex, vertex, index)
     } else {
@@ -154,7 +153,6 @@ fn Cuts.drop_spares(edit self) {
   claim terminates
 
   while @sweep(:forward) {
-    invariant is_among(@is_vertex, old @is_vertex)
     decreases @is_vertex.count_of(true)
 
     _ = @sweep(:backward)
@@ -176,13 +174,6 @@ fn Cuts.sweep(edit self, way: Way) -> Bool {
 
   var has_dropped = false
   for i in 0..@chain.size() {
-    invariant is_among(@is_vertex, old @is_vertex)
-    invariant if has_dropped {
-      @is_vertex.count_of(true) < (old @is_vertex).count_of(true)
-    } else {
-      @is_vertex == old @is_vertex
-    }
-
     invariant has_dropped
       or way != :forward
       or every from in 0..i { next_is_needed(@chain, @is_vertex, @tolerance, from) }
@@ -240,10 +231,7 @@ fn Cuts.lengthen(edit self, anchor: Size, way: Way) -> Bool {
 
     (from, to) = if way == :forward { (anchor, end) } else { (end, anchor) }
     if not @chain.fits(from, to, @tolerance) { break }
-    prove is_between(from, passed, to)
-    spec before = @is_vertex
     @clear_between(from, to)
-    proof fewer_are_left(before, @is_vertex, passed)
     has_grown = true
     count *= 2
   }
@@ -257,16 +245,7 @@ fn Cuts.clear_between(edit self, from: Size, to: Size) {
   claim is_recut(old @is_vertex, @is_vertex, from, none, to)
   claim never panics
 
-  for step in 1..@chain.steps_between(from, to) {
-    invariant @is_vertex.size == @chain.size()
-    invariant every k in 0..@is_vertex.size {
-      @is_vertex[k]
-        == ((old @is_vertex)[k]
-          and not (is_between(from, k, to) and @chain.steps_between(from, k) < step))
-    }
-
-    @is_vertex[@chain.onward(from, step)] = false
-  }
+  for step in 1..@chain.steps_between(from, to) { @is_vertex[@chain.onward(from, step)] = false }
 
   proof joining_keeps_the_fit(@chain, old @is_vertex, @is_vertex, @tolerance, from, to)
 }
@@ -280,9 +259,6 @@ fn Cuts.settle(edit self) {
 
   var resume = 0, previous: Size? = none
   for index in 0..@chain.size() {
-    invariant all_fit(@chain, @is_vertex, @tolerance)
-    invariant if is_uncut(@chain, old @is_vertex) { @is_vertex == old @is_vertex }
-
     if index < resume or not @is_join(index) { continue }
     (from, to) = (@next(index, :backward), @next(index, :forward))
     bend = sharpest_bend(@chain, from, to, @chain.size())
@@ -313,7 +289,6 @@ fn Cuts.merge_pairs(edit self) {
   var resume = 0
   for first in 0..@chain.size() {
     invariant all_fit(@chain, @is_vertex, @tolerance)
-    invariant if is_uncut(@chain, old @is_vertex) { @is_vertex == old @is_vertex }
 
     if first < resume or not @is_join(first) { continue }
     (from, second) = (@next(first, :backward), @next(first, :forward))

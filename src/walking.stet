@@ -53,7 +53,6 @@ internal proof fn stays_cut_off(
   if i < later and count > 0 {
     stays_cut_off(ours, theirs, tolerance, i, later - 1, count)
     stays_cut_off(ours, theirs, tolerance, i, later, count - 1)
-    prove not can_reach(ours, theirs, tolerance, later, count - 1)
   }
 }
 
@@ -75,10 +74,6 @@ internal proof fn is_left_behind(
   decreases theirs.size - j
 
   if j + 1 < theirs.size {
-    prove not is_within(ours[i], theirs[j + 1], tolerance)
-    prove not can_reach(ours, theirs, tolerance, i, j)
-    prove not can_reach(ours, theirs, tolerance, i, j + 1)
-    prove not can_reach(ours, theirs, tolerance, i + 1, j + 1)
     is_left_behind(ours, theirs, heading, tolerance, i, near, j + 1)
   }
 }
@@ -96,10 +91,7 @@ internal proof fn catches_up(
   claim walk_together(ours, theirs, tolerance)
   decreases theirs.size - j
 
-  if j + 1 < theirs.size {
-    prove is_within(ours[ours.size - 1], theirs[j + 1], tolerance)
-    catches_up(ours, theirs, heading, tolerance, j + 1)
-  }
+  if j + 1 < theirs.size { catches_up(ours, theirs, heading, tolerance, j + 1) }
 }
 
 internal proof fn walks_backward_too(ours: [Cell], theirs: [Cell], tolerance: Int) {
@@ -221,13 +213,7 @@ internal proof fn keeps_in_step(ours: [Cell], theirs: [Cell], i: Int, j: Int) {
   claim i == j and every k in 0..=i { ours[k] == theirs[k] }
   decreases i + j
 
-  if can_reach(ours, theirs, 0, i - 1, j) {
-    prove ours[i - 1] == ours[i]
-  } else if can_reach(ours, theirs, 0, i, j - 1) {
-    prove theirs[j - 1] == theirs[j]
-  } else if can_reach(ours, theirs, 0, i - 1, j - 1) {
-    keeps_in_step(ours, theirs, i - 1, j - 1)
-  }
+  if can_reach(ours, theirs, 0, i - 1, j - 1) { keeps_in_step(ours, theirs, i - 1, j - 1) }
 }
 
 internal spec fn always_moves(cells: [Cell]) -> Bool {

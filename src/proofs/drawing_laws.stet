@@ -24,12 +24,6 @@ proof fn listing_keeps_the_fit(chain: Chain, marks: [Bool], indexes: [Size], tol
   claim chain.has_no_spare(indexes, tolerance)
 
   prove every k in 0..indexes.size { is_cut(marks, indexes[k], vertex_after(indexes, k)) }
-  prove every k in 0..indexes.size {
-    if chain.could_spare(indexes, k) {
-      is_join(chain, marks, vertex_before(indexes, k), indexes[k], vertex_after(indexes, k))
-        and next_is_needed(chain, marks, tolerance, vertex_before(indexes, k))
-    }
-  }
 }
 
 // The chain from its first vertex to its last, or round to the first again.
@@ -50,11 +44,7 @@ proof fn follows_so_far(chain: Chain, indexes: [Size], vertices: [Cell], toleran
   if k > 0 {
     follows_so_far(chain, indexes, vertices, tolerance, k - 1)
     (from, to) = (indexes[k - 1], indexes[k])
-    prove vertex_after(indexes, k - 1) == to
     follows_one_more(chain, chain.cells[indexes[0]..from + 1], vertices[..k], tolerance, from, to)
-    prove chain.cells[indexes[0]..to + 1]
-      == chain.cells[indexes[0]..from + 1] + chain.piece(from, to)[1..]
-    prove vertices[..k + 1] == vertices[..k] + [chain.cells[to]]
   }
 }
 
@@ -78,7 +68,6 @@ proof fn follows_one_more(
   segment = Segment(chain.cells[from], chain.cells[to], chain.connectivity)
   joins_its_ends(segment)
   joined_has_its_ends(vertices, chain.connectivity)
-  prove (vertices + [chain.cells[to]])[..vertices.size] == vertices
   walks_join(
     cells,
     joined(vertices, chain.connectivity),
@@ -99,12 +88,9 @@ proof fn follows_all_the_way(chain: Chain, indexes: [Size], polyline: Polyline, 
 
   last = indexes.size - 1
   follows_so_far(chain, indexes, polyline.vertices, tolerance, last)
-  prove polyline.vertices[..last + 1] == polyline.vertices
   if chain.is_closed {
     (from, to) = (indexes[last], indexes[0])
-    prove vertex_after(indexes, last) == to
     follows_one_more(chain, chain.cells[to..from + 1], polyline.vertices, tolerance, from, to)
-    prove chain.cells[to..from + 1] + chain.piece(from, to)[1..] == chain.piece(to, to)
   }
 }
 
@@ -125,16 +111,10 @@ proof fn drawing_follows_the_chain(
   (ours, theirs) = (chain.course(indexes), joined(polyline.route(), chain.connectivity))
   follows_all_the_way(chain, indexes, polyline, tolerance)
   joined_has_its_ends(polyline.route(), chain.connectivity)
-  prove full_way(chain.begun_at(indexes[0]), chain.is_closed) == ours
   if chain.is_closed and theirs.size == 1 {
     // A polyline of one cell is back at its start without a step.
     cell = theirs[0]
-    prove can_reach([cell], [cell, cell], tolerance, 0, 0)
     walks_join(ours, theirs, [cell], [cell, cell], tolerance)
-    prove ours + [cell][1..] == ours
-    prove full_way(polyline.drawn(), true) == theirs + [cell, cell][1..]
-  } else {
-    prove full_way(polyline.drawn(), chain.is_closed) == theirs
   }
 }
 
@@ -144,19 +124,9 @@ proof fn drawing_is_exact(chain: Chain, indexes: [Size], polyline: Polyline) {
   claim polyline.drawn() == chain.begun_at(indexes[0])
 
   (ours, theirs) = (chain.course(indexes), joined(polyline.route(), chain.connectivity))
-  if chain.size() == 1 {
-    prove polyline.vertices == chain.cells
-    prove joined(chain.cells + [chain.cells[0]], chain.connectivity).size == 1
-    joined_has_its_ends(polyline.route(), chain.connectivity)
-  } else {
+  if chain.size() > 1 {
     follows_all_the_way(chain, indexes, polyline, 0)
     joined_is_linked(polyline.route(), chain.connectivity)
-    prove always_moves(chain.cells)
-    prove not chain.is_closed or chain.cells[chain.size() - 1] != chain.cells[0] by {
-      prove (chain.cells + [chain.cells[0]])[chain.size()] == chain.cells[0]
-    }
-
     keeps_in_step(ours, theirs, ours.size - 1, theirs.size - 1)
-    prove ours == theirs
   }
 }

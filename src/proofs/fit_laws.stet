@@ -9,10 +9,6 @@ internal proof fn one_step_fits(chain: Chain, from: Int, to: Int, tolerance: Int
   if chain.steps_between(from, to) == 1 {
     segment = Segment(chain.cells[from], chain.cells[to], chain.connectivity)
     joins_its_ends(segment)
-    prove chain.piece(from, to) == [segment.from, segment.to]
-    prove segment.size() <= 2
-    prove can_reach(chain.piece(from, to), segment.drawn(), tolerance, 0, 0)
-    prove walk_together(chain.piece(from, to), segment.drawn(), tolerance)
   }
 }
 
@@ -35,27 +31,6 @@ spec fn Reading.gives(self, chain: Chain, copied: Chain) -> Bool {
     and every index in 0..chain.size() {
       copied.cells[@place(chain.size(), index)] == chain.cells[index]
     }
-}
-
-proof fn reading_has_no_gap(chain: Chain, reading: Reading, cells: [Cell]) {
-  require reading.suits(chain), cells.size == chain.size()
-  require every position in 0..cells.size {
-    cells[position] == chain.cells[reading.index(chain, position)]
-  }
-
-  claim if chain.is_closed {
-    is_loop(cells, chain.connectivity)
-  } else {
-    is_linked(cells, chain.connectivity)
-  }
-
-  prove every index in 0..cells.size {
-    if index + 1 < cells.size or (chain.is_closed and cells.size > 1) {
-      chain.connectivity.distance(chain.cells[index], chain.cells[chain.onward(index, 1)]) == 1
-    }
-  } by {
-    prove (chain.cells + [chain.cells[0]])[index + 1] == chain.cells[chain.onward(index, 1)]
-  }
 }
 
 proof fn reading_keeps_a_fit(
@@ -150,7 +125,6 @@ proof fn reading_keeps_the_fit(
     }
   } by {
     if is_cut(marks, from, to) and chain.has_piece(from, to) {
-      reading_keeps_a_cut(reading, marks, chosen, from, to)
       reading_keeps_a_fit(chain, reading, copied, tolerance, from, to)
     }
   }

@@ -48,15 +48,7 @@ pub proof fn joined_is_linked(vertices: [Cell], connectivity: Connectivity) {
     } by {
       is_a_shortest_path(segment, i - 1, i)
     }
-
-    links_join(joined(vertices[..last], connectivity), segment.drawn(), connectivity)
   }
-}
-
-proof fn links_join(head: [Cell], tail: [Cell], connectivity: Connectivity) {
-  require head.size > 0, tail.size > 0, head[head.size - 1] == tail[0]
-  require is_linked(head, connectivity), is_linked(tail, connectivity)
-  claim is_linked(head + tail[1..], connectivity)
 }
 
 proof fn reversing_shifts_no_cell(polyline: Polyline, reversed: Polyline) {
@@ -84,13 +76,7 @@ proof fn joined_is_reversible(vertices: [Cell], connectivity: Connectivity) {
     segment_is_reversible(segment)
     joined_has_its_ends(others, connectivity)
     joins_its_ends(segment)
-    reversing_a_join(joined(others, connectivity), segment.drawn())
   }
-}
-
-proof fn reversing_a_join(head: [Cell], tail: [Cell]) {
-  require head.size > 0, tail.size > 0, head[head.size - 1] == tail[0]
-  claim (head + tail[1..]).reversed() == tail.reversed() + head.reversed()[1..]
 }
 
 pub proof fn segment_is_reversible(segment: Segment) {
@@ -108,8 +94,6 @@ proof fn joined_from_the_front(first: Cell, others: [Cell], connectivity: Connec
   claim joined([first] + others, connectivity)
     == Segment(first, others[0], connectivity).drawn() + joined(others, connectivity)[1..]
 
-  joins_its_ends(Segment(first, others[0], connectivity))
-  prove ([first] + others)[..others.size] == [first] + others[..others.size - 1]
   if others.size > 1 {
     joined_from_the_front(first, others[..others.size - 1], connectivity)
   }
@@ -171,11 +155,6 @@ proof fn sides_add_up(polyline: Polyline, side: Int) {
     segment = polyline.segment(side - 1)
     sides_add_up(polyline, side - 1)
     joins_its_ends(segment)
-    prove polyline.vertices[..side] == polyline.route()[..side]
-    if side < polyline.route().size {
-      prove joined(polyline.route()[..side + 1], polyline.connectivity)
-        == polyline.drawn_before(side - 1) + segment.drawn()
-    }
   }
 }
 
@@ -193,7 +172,6 @@ proof fn side_is_in_place(polyline: Polyline, side: Int) {
     == polyline.own_cells(side)
 
   sides_add_up(polyline, side)
-  sides_add_up(polyline, side + 1)
   sides_add_up(polyline, polyline.vertices.size)
   later_sides_only_add(polyline, side + 1, polyline.vertices.size)
 }
@@ -212,5 +190,4 @@ proof fn side_comes_first(polyline: Polyline, side: Int, window: Rect?) {
     == shown(polyline.own_cells(side), window) + shown(polyline.drawn_from(side + 1), window)
 
   side_is_in_place(polyline, side)
-  prove polyline.drawn_from(side) == polyline.own_cells(side) + polyline.drawn_from(side + 1)
 }

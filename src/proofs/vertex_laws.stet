@@ -104,14 +104,6 @@ proof fn adding_a_piece(chain: Chain, marks: [Bool], tolerance: Int, from: Int, 
   claim if to == (if chain.is_closed { 0 } else { chain.size() - 1 }) {
     all_fit(chain, more, tolerance)
   }
-
-  prove every a in 0..marks.size {
-    every b in 0..marks.size {
-      if is_cut(more, a, b) and (a < b or to == 0) {
-        is_cut(marks, a, b) and a < b or (a == from and b == to)
-      }
-    }
-  }
 }
 
 spec fn steps_away(chain: Chain, from: Int, to: Int, way: Way) -> Int {
@@ -126,17 +118,6 @@ spec fn is_ahead(chain: Chain, from: Int, to: Int, way: Way) -> Bool {
 
 spec fn is_among(fewer: [Bool], marks: [Bool]) -> Bool {
   fewer.size == marks.size and every index in 0..marks.size { marks[index] or not fewer[index] }
-}
-
-proof fn fewer_are_left(marks: [Bool], fewer: [Bool], dropped: Int) {
-  require is_among(fewer, marks)
-  claim fewer.count_of(true) <= marks.count_of(true)
-  claim if 0 <= dropped < marks.size and marks[dropped] and not fewer[dropped] {
-    fewer.count_of(true) < marks.count_of(true)
-  }
-
-  last = marks.size - 1
-  if last >= 0 { fewer_are_left(marks[..last], fewer[..last], dropped) }
 }
 
 // Whether the vertices inside a piece were replaced by one, or by none.
@@ -158,7 +139,6 @@ proof fn joining_keeps_the_fit(
   require is_recut(before, after, from, none, to), chain.piece_fits(from, to, tolerance)
   claim all_fit(chain, after, tolerance)
 
-  prove after[from] and after[to]
   prove every a in 0..after.size {
     every b in 0..after.size {
       if is_cut(after, a, b) { is_cut(before, a, b) or (a == from and b == to) }
@@ -182,7 +162,6 @@ proof fn recutting_keeps_the_fit(
   require chain.piece_fits(from, middle, tolerance), chain.piece_fits(middle, to, tolerance)
   claim all_fit(chain, after, tolerance)
 
-  prove after[from] and after[middle] and after[to]
   prove every a in 0..after.size {
     every b in 0..after.size {
       if is_cut(after, a, b) {
