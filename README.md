@@ -1,10 +1,10 @@
 # digital
-Draws segments and circles as exact chains of grid cells, and works backward from a chain to its straight runs, tangents and corners. It's a Stet package for pixel editors and outline analyzers. Everything but the tangents and corners is done in whole numbers.
+Draws segments, polylines and circles as exact chains of grid cells, and works backward from a chain to its straight runs, tangents, corners and a polyline that fits it. It's a Stet package for pixel editors and outline analyzers. Everything is done in whole numbers, except for tangents, corners and choosing which cells a fit should try as vertices.
 
 Add it with `stet add DIR grid/digital`, where DIR is this folder.
 
 ```stet
-import grid/digital { Cell, Chain, Circle, Rect, Segment }
+import grid/digital { Cell, Chain, Circle, Polyline, Rect, Segment }
 
 fn main() {
   // (0, 0), (1, 0), (2, 1), (3, 1), (4, 2), (5, 2)
@@ -24,6 +24,11 @@ fn main() {
   }
 
   for corner in stroke.corners() { Console.print("cell {corner.index} is a corner") }
+
+  // The stroke as the vertices 0, 10 and 20. Then the last one is dragged, and it's drawn again.
+  var vertices = stroke.fit(1).polyline.vertices
+  vertices[2] = Cell(15, 12)
+  Console.print("the new stroke has {Polyline.open(vertices).size()} cells")
 }
 ```
 
@@ -35,10 +40,11 @@ Coordinates run from -2³¹ to 2³¹ - 1. `Cell(x, y)` panics outside that range
 | Call | What it gives |
 |-|-|
 | `Segment(from, to)` | A segment that includes both ends. `reversed()` swaps them. |
+| `Polyline.open(vertices)`, `Polyline.closed(vertices)` | The segments from each vertex to the next, with the cell at each join given once. A closed one has a last side back to its first vertex, and doesn't give that cell again. `reversed()` gives the same cells in reverse, except that a closed one keeps its first. |
 | `Circle(center, radius)` | A circle. It fails if the radius is negative, or a cell would be off the grid. |
-| `cells()` | An iterator over either shape's cells, in order. `list()` collects them. |
-| `cells_in(Rect(min, max))` | The same, for just the cells in a rectangle, which includes `min` and `max`. Finding them takes a binary search, however large the shape is. |
-| `size()`, `cell(index)` | The number of cells, and any one of them in constant time. |
+| `cells()` | An iterator over a shape's cells, in order. `list()` collects them. |
+| `cells_in(Rect(min, max))` | The same, for just the cells in a rectangle, which includes `min` and `max`. Finding them takes a binary search, however large the shape is, or one for each side of a polyline. |
+| `size()`, `cell(index)` | The number of cells, and any one of them, in constant time. A polyline's `cell` takes a binary search of its sides. |
 
 ## Recognizing
 A *band* with the slope (dx, dy) is the cells for which `0 <= dx * y - dy * x - low < width`. Its width is `max(|dx|, |dy|)` with diagonal steps, and `|dx| + |dy|` without. A chain is *straight* if it takes the fewest possible steps between its ends, and some band holds all of its cells.
@@ -62,10 +68,23 @@ That's all that is promised for traced outlines. A smaller shape may lose corner
 
 The last three calls take time in proportion to the total length of the runs. On a circle of two million cells, each takes about a tenth of a second.
 
+## Fitting
+`chain.fit(tolerance)` cuts a chain into pieces at a few of its cells. It gives their `indexes`, in increasing order, and the `polyline` through them, which is open or closed, and allows diagonal steps, as the chain does. The tolerance is a whole number of cells, and a negative one fails with `NegativeTolerance`.
+
+A piece *fits* if it and the drawn segment between its ends can be walked together from start to end, always within the tolerance of each other in x and in y. Either may wait, but neither skips a cell or goes back.
+- Every piece fits, and no vertex is *spare*: without it, the joined piece wouldn't fit. That excepts an open chain's ends, which are always vertices, and a loop's lone vertex.
+- If a whole open chain fits, its ends are its only vertices. Otherwise there may be more than the fewest possible. That's most marked at tolerance 0, where even a straight run that isn't exactly the segment between its ends can have a vertex every few cells.
+- The vertices are the same set of cells whichever way the chain goes, and wherever a loop starts. A loop's first cell needn't be one.
+- At tolerance 2, the outline of a cleanly filled rectangle with sides of 20 or more has four vertices, each within 3 cells of a true one in x and in y. With edges that wander by up to half a cell, at least 99 in 100 still have four.
+
+Two million cells take up to about 3 seconds, and usually about 1, whether they're a circle, a segment, a spiral or a zigzag. A large tolerance takes no longer.
+
 ## What's proved
 Drawing:
 - A reversed segment has the same cells in reverse.
 - Clipping a segment or a circle gives exactly those of its cells that are in the rectangle, in the same order.
+- A polyline's cells are its sides' segments, joined as described above, and `size()`, `cell(index)` and `cells()` all agree with that. They make a valid chain, open or closed as it is.
+- Reversing a polyline gives the same cells in reverse, after a closed one's first. Clipping it gives exactly those that are in the rectangle, in the same order.
 - A segment joins its ends in the fewest allowed steps, and the true line touches each of its cells. Of the cells that are as many steps along, it takes the nearest to that line. A tie goes to the greater x or y, and to the greater x without diagonal steps.
 - With diagonal steps, a circle has exactly the midpoint circle's cells. Without them, it has exactly the cells that the true circle passes through. Either way, the true circle passes through each one.
 - A circle starts at its greatest x, sets off toward greater y, goes round once and repeats no cell. Each cell is a neighbor of the next, and the last of the first. With a radius of 0, it's just its center.
@@ -80,15 +99,24 @@ Recognizing:
 - Each reported run is straight, and wouldn't be with the next cell at either end. Every such run is reported once, in order, and every straight stretch is inside one of them, for open and closed chains.
 - `tangents()` has an entry for each cell. Corners are different cells of the chain, in order, and none is an open chain's end.
 
-Drawing, clipping, tracking, making a chain, and finding its runs, tangents and corners never panic, anywhere on the grid, unless memory runs out.
+Fitting:
+- `fit` fails exactly when the tolerance is negative, and always finishes.
+- The indexes increase, and include an open chain's ends. Only an empty chain has none. The polyline's vertices are the cells at those indexes, and it's open or closed, and allows diagonal steps, as the chain does.
+- Every piece fits, and no vertex is spare. If a whole open chain fits, it has no vertex but its ends.
+- The polyline, drawn again, can be walked together with the whole chain within the tolerance. At 0 it has exactly the chain's cells, with a loop begun at its first vertex.
 
-The proofs stop at their definitions, such as "straight", "in the rectangle" and the midpoint rule. Tests compare those three with plain versions: a search of every slope, a filter, and the textbook midpoint algorithm. No proof says which way a tangent points, which cells are corners, or how fast a call is.
+Drawing, clipping, tracking, making a chain, and finding its runs, tangents, corners and a fit never panic, anywhere on the grid, unless memory runs out. The proofs leave out one step, which is making a polyline, as `reversed()` and `fit` also do. Its count of cells is checked at run time.
+
+The proofs stop at their definitions, such as "straight", "in the rectangle", "fits" and the midpoint rule. Tests compare those four with plain versions: a search of every slope, a filter, a search of every walk, and the textbook midpoint algorithm. No proof says which way a tangent points, which cells are corners, which of the valid fits is chosen, or how fast a call is.
 
 ## What's checked at run time
-A coordinate has to be on the grid, and the index that's given to `cell(index)` has to be one that the shape or chain has. Either mistake panics.
+A coordinate has to be on the grid, and the index that's given to `cell(index)` has to be one that the shape or chain has. Either mistake panics. So does making a polyline of 2⁶³ cells or more, which takes over a billion vertices.
 
 ## What's only tested
 - Tangents are estimates. A circle's are within 8° of the true ones at radius 10, 3° at 100 and 1° at 1000. They're reversed with the chain, don't depend on where a loop starts, and are missing at a lone cell and where the chain turns exactly back, even for only part of the way. At a needle-sharp tip, a tangent points across the tip, and may have the wrong sign.
 - Corners are estimates. Circles up to radius 200 have none, and a drawn regular polygon of radius 40, with 3, 4, 5, 6 or 8 sides, has one within a cell of each vertex.
 - NOTES.md's rules on which corner is reported: the sharper of two that are near, the outer cell of a step, one at each end of a bar two cells thick, and the limit of 135°.
 - What's promised above for traced outlines. The rectangles are tried at random, and the discs at every radius.
+- That a fit has the same vertices from any start and either way, on scribbles, circles and loops that repeat themselves.
+- A rectangle's four vertices. Clean ones are tried at random. So are ragged ones, with edges that wave, jump between the extremes or differ at every cell, and fewer than 1 in 1,000 of those had any other number.
+- How long a fit takes, on the shapes named above, a tight coil and many laps of a tiny square. No bound is known for every possible chain.

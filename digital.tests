@@ -15,6 +15,15 @@ test "the README's stroke has two runs and a corner" {
   expect stroke.corners().map(corner => corner.index) == [10]
 }
 
+test "the README's stroke can be fitted and reshaped" {
+  stroke = Chain.open(Polyline.open([Cell(0, 0), Cell(10, 0), Cell(10, 10)]).cells().list())
+  expect stroke.fit(1).indexes == [0, 10, 20]
+
+  var vertices = stroke.fit(1).polyline.vertices
+  vertices[2] = Cell(15, 12)
+  expect Polyline.open(vertices).size() == 23
+}
+
 test "a number from outside can be checked" {
   expect Coordinate.of(2_147_483_647) is not none and Coordinate.of(2_147_483_648) is none
   expect Coordinate.of(-2_147_483_648) is not none and Coordinate.of(-2_147_483_649) is none
