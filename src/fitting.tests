@@ -227,12 +227,20 @@ test "so does an upright or diagonal one, whose edges have ties all along them" 
 
 test "at least 99 in 100 ragged rectangles have four vertices, however their edges wander" {
   set_time_limit(120s)
-  (wander, connectivity) = (each(Wander.all), each(Connectivity.all))
-  var rng = random.new(14), misses = 0
-  for seed in 0..1000 {
-    cells = random_rectangle(edit rng, 220.0, 120.0).ragged_outline(wander, connectivity, seed)
-    if Chain.closed(cells, connectivity).fit(2).indexes.size != 4 { misses += 1 }
+  var rng = random.new(14), all_misses = 0
+  for wander in Wander.all {
+    for connectivity in Connectivity.all {
+      var misses = 0
+      for seed in 0..1000 {
+        cells = random_rectangle(edit rng, 220.0, 120.0).ragged_outline(wander, connectivity, seed)
+        if Chain.closed(cells, connectivity).fit(2).indexes.size != 4 { misses += 1 }
+      }
+
+      expect misses <= 10
+      all_misses += misses
+    }
   }
 
-  expect misses <= 10
+  // Larger rectangles miss more often, so these have to do far better than the limit.
+  expect all_misses < 8
 }
