@@ -32,6 +32,7 @@ pub type Polyline {
 pub fn Polyline.open(take vertices: List<Cell>, connectivity: Connectivity = :eight) -> Polyline {
   claim result.vertices == old vertices and result.connectivity == connectivity
   claim not result.is_closed
+  claim never panics except [Polyline.through]
 
   Polyline.through(vertices, connectivity, is_closed: false)
 }
@@ -40,6 +41,7 @@ pub fn Polyline.open(take vertices: List<Cell>, connectivity: Connectivity = :ei
 pub fn Polyline.closed(take vertices: List<Cell>, connectivity: Connectivity = :eight) -> Polyline {
   claim result.vertices == old vertices and result.connectivity == connectivity
   claim result.is_closed
+  claim never panics except [Polyline.through]
 
   Polyline.through(vertices, connectivity, is_closed: true)
 }
@@ -86,6 +88,7 @@ fn Polyline.segment(self, side: Int) -> Segment {
 pub fn Polyline.reversed(self) -> Polyline {
   claim result.drawn() == backward(@drawn(), @is_closed)
   claim result.connectivity == @connectivity and result.is_closed == @is_closed
+  claim never panics except [Polyline.through]
 
   kept = if @is_closed { min(@vertices.size, 1) } else { 0 }
   var vertices = copy @vertices[..kept]
