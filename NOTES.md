@@ -1,13 +1,13 @@
 # Notes
 
 ## Open questions
-- **How may a ragged edge "wander by up to half a cell"?** The ticket on polylines doesn't say. It's taken to mean that the shape is filled up to an edge that's anywhere within half a cell of the true one, measured straight across it. That edge may wave, drift, jump between the two extremes, or differ for every cell. The 99 in 100 is a share of such rectangles taken at random, and not of ones that are picked to be hard.
+- **Which end do dashes begin at?** The ticket on dashes doesn't say, nor which way they go round a closed polyline, and its cases come out the same either way. Counting from wherever the drawing starts would move the dashes when a shape is reversed, which rules 1 and 12 forbid. So the shape decides, as the other rules below say. The price is that a line that's dragged past upright changes the end that its dashes begin at.
 
 ## Rules that must always hold
-1. A segment drawn backward has the same cells, in reverse.
+1. A segment drawn backward has the same cells, in reverse, whether it's solid or dashed.
 2. Clipping never shifts a cell. I get just the cells of the whole shape that are in my rectangle, in the same order.
-3. What I draw follows the true line or circle, has no gaps, and steps diagonally only if I allowed it.
-4. Every drawn segment is recognized as one straight run.
+3. What I draw follows the true line or circle, has no gaps but those between my dashes, and steps diagonally only if I allowed it.
+4. Every solid segment is recognized as one straight run.
 5. A run's band holds all of its cells, and no narrower band does.
 6. A run can't be extended by the next cell at either end and stay straight.
 7. No run is missed. Every straight stretch of my chain is inside one of the runs.
@@ -15,7 +15,9 @@
 9. A drawn circle has no corners, and nor does the outline of the filled disc x² + y² ≤ r², for each whole radius up to 200.
 10. A fitted polyline, drawn again, follows my chain within the tolerance. At 0 it's exactly my chain, with a loop begun at its first vertex.
 11. No fitted vertex is spare.
-12. Reversing or clipping a polyline never shifts a cell.
+12. Reversing or clipping a polyline never shifts a cell, whether it's solid or dashed.
+13. Dashing never adds or moves a cell. I get some of the solid shape's cells, in its order.
+14. With a gap of 0, I get the solid shape.
 
 ## Other rules
 - Coordinates are 32-bit signed numbers, so that every product can be worked out exactly.
@@ -44,3 +46,10 @@
 - A vertex is spare if the joined piece would fit without it. An open chain's ends and a loop's lone vertex are never spare. If a whole open chain fits, its ends are its only vertices. Otherwise a fit may have more than the fewest possible.
 - A fit's vertices are the same set of cells whichever way the chain goes, and wherever a loop starts. If a chain reads the same from two places, as one that goes out and back does, which visit to a cell is the vertex can differ.
 - At tolerance 2, a cleanly filled rectangle with sides of 20 or more is fitted with four vertices, each within 3 cells of a true one in x and in y. With edges that wander by up to half a cell, at least 99 in 100 still have four.
+- Such a ragged shape is filled up to an edge that's anywhere within half a cell of the true one, measured straight across it. That edge may wave, drift, jump between the two extremes, or differ for every cell. The 99 in 100 is a share of such rectangles taken at random, and not of ones that are picked to be hard.
+- A dashed shape has a dash's cells, skips a gap's, and so on in turn, until it runs out. Each cell counts as one, whether its step is diagonal or not, and each time that it's passed. The pattern carries on through a polyline's joins.
+- A dash of less than 1 is refused, and so is a negative gap. If both are wrong, the failure names the dash. Neither has an upper limit.
+- On a segment or an open polyline, the pattern begins with a dash at the lesser end: the one with the smaller x, or else the smaller y. The cells still come in the order that they're drawn.
+- Round a circle or a closed polyline, the pattern begins with a dash at the first cell, so the last dash may run into the first. It goes the way that a circle is drawn.
+- On a polyline that ends where it starts, whether it's closed or open, the pattern sets off toward the greater of the vertices on either side of that cell. If they're the same, the next two decide, and so on. A vertex that's repeated in a row counts once.
+- If a polyline passes the same vertices either way, as one that goes out and back does, the pattern follows the drawing. Reversing it changes nothing, so its dashed cells come in the same order too.
