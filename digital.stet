@@ -7,6 +7,7 @@ import ./src/band
 import ./src/chain
 import ./src/circle
 import ./src/clip
+import ./src/dashes
 import ./src/grid
 import ./src/polyline
 import ./src/segment
@@ -19,6 +20,9 @@ pub type Offset = grid.Offset
 pub type Connectivity = grid.Connectivity
 pub type Rect = clip.Rect
 
+pub type Dashes = dashes.Dashes
+pub type DashesError = dashes.DashesError
+
 pub type Segment = segment.Segment
 pub type SegmentCells = segment.SegmentCells
 
@@ -28,6 +32,7 @@ pub type PolylineCells = polyline.PolylineCells
 pub type Radius = circle.Radius
 pub type Circle = circle.Circle
 pub type CircleCells = circle.CircleCells
+pub type DashedCircleCells = circle.DashedCircleCells
 pub type CircleError = circle.CircleError
 
 pub type Band = band.Band

@@ -1,8 +1,9 @@
 // The cells of a circle. One quadrant is worked out, and the others are turned copies of it.
 
-part proofs/circle_laws, proofs/winding_laws
+part dashed_circle, proofs/circle_laws, proofs/winding_laws
 
 import ./clip { Rect, Span, is_onward, keeps_heading, span_is_what_shows, visible_span }
+import ./dashes { Dashes }
 import ./grid { Cell, Connectivity, Offset, max_coordinate, min_coordinate }
 import ./straight { Vector, between, cross, vector }
 

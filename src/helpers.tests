@@ -3,6 +3,7 @@
 import random
 import ./chain { Chain }
 import ./clip { Rect }
+import ./dashes { Dashes }
 import ./grid { Cell, Connectivity, max_coordinate, min_coordinate }
 import ./segment { Segment }
 
@@ -41,6 +42,16 @@ pub fn only_inside(cells: [Cell], rect: Rect) -> List<Cell> {
   cells.filter(
     c => c.x >= rect.min.x and c.x <= rect.max.x and c.y >= rect.min.y and c.y <= rect.max.y
   )
+}
+
+// Returns each pairing of some short, long and endless dashes and gaps.
+pub fn patterns() -> List<Dashes> {
+  var pairs = List<Dashes>()
+  for dash in [1, 2, 3, 11, Int.max_value()] {
+    for gap in [0, 1, 2, 5, 19, Int.max_value()] { pairs.push(Dashes(dash, gap)) }
+  }
+
+  pairs
 }
 
 // Returns the cells of the segments that join some points, one after another.

@@ -1,6 +1,7 @@
-// What "straight" and "fits" mean, worked out by brute force from the rules' words.
+// What "straight", "fits" and "dashed" mean, worked out by brute force from the rules' words.
 
 import ./chain { Chain }
+import ./dashes { Dashes }
 import ./grid { Cell, Connectivity }
 import ./helpers { has_no_gap }
 import ./segment { Segment }
@@ -61,4 +62,16 @@ pub fn piece_fits(chain: Chain, from: Int, to: Int, tolerance: Int) -> Bool {
 
   segment = Segment(chain.cells[from], chain.cells[to], chain.connectivity)
   can_walk_together(piece, segment.cells().list(), tolerance)
+}
+
+// Keeps a dash's cells, skips a gap's, and so on in turn, from the first cell.
+pub fn counted_off(cells: [Cell], dashes: Dashes) -> List<Cell> {
+  var kept = List<Cell>(), rest = cells
+  while not rest.is_empty() {
+    kept.extend(rest.first_items(dashes.dash))
+    rest = rest[min(dashes.dash, rest.size)..]
+    rest = rest[min(dashes.gap, rest.size)..]
+  }
+
+  kept
 }

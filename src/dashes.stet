@@ -1,0 +1,39 @@
+// A pattern of dashes and gaps, and which cells along a shape it draws.
+
+// The lengths of a dash and of the gap after it, in cells.
+pub type Dashes { pub readonly dash: Int, pub readonly gap: Int }
+  claim @dash >= 1 and @gap >= 0
+
+pub Dashes is Equal
+
+pub type DashesError = dash_too_short | negative_gap
+
+pub DashesError is Shown {
+  fn text(self) -> Text {
+    match self {
+      :dash_too_short => "the dash is shorter than one cell"
+      :negative_gap => "the gap between dashes is negative"
+    }
+  }
+}
+
+pub fn Dashes.new(dash: Int, gap: Int) -> Dashes fails DashesError {
+  if dash < 1 { fail :dash_too_short }
+  if gap < 0 { fail :negative_gap }
+  Dashes { dash, gap }
+}
+
+// What's ahead at some place in a pattern: some cells to skip, and then some to draw.
+internal data Ahead { gap: Int, dash: Int }
+
+// Returns what's ahead at a position, where the first dash starts at 0.
+internal fn Dashes.ahead_of(self, position: Int) -> Ahead {
+  // A dash and a gap together can be too long for an Int.
+  period = i128(@dash) + @gap
+  phase = i128(position).floor_mod(period)
+  if phase < @dash {
+    Ahead { gap: 0, dash: Int(@dash - phase) }
+  } else {
+    Ahead { gap: Int(period - phase), dash: @dash }
+  }
+}
