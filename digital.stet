@@ -25,6 +25,7 @@ pub type DashesError = dashes.DashesError
 
 pub type Segment = segment.Segment
 pub type SegmentCells = segment.SegmentCells
+pub type DashedSegmentCells = segment.DashedSegmentCells
 
 pub type Polyline = polyline.Polyline
 pub type PolylineCells = polyline.PolylineCells

@@ -37,3 +37,12 @@ internal fn Dashes.ahead_of(self, position: Int) -> Ahead {
     Ahead { gap: Int(period - phase), dash: @dash }
   }
 }
+
+// Returns the position to start from, so that a dash ends with the cell at an index. A pattern
+// reads the same backward, so that has the same cells as one that begins there and runs the other
+// way.
+internal fn Dashes.position_to_end_at(self, index: Int) -> Int {
+  require index >= 0
+
+  @dash - 1 - index
+}

@@ -22,6 +22,9 @@ pub fn Cell.new(x: Coordinate, y: Coordinate) -> Cell { Cell { x, y } }
 
 pub fn Cell.offset_to(self, other: Cell) -> Offset { Offset { dx: other.x - @x, dy: other.y - @y } }
 
+// Orders cells by x, and then by y.
+internal fn Cell.precedes(self, other: Cell) -> Bool { (@x, @y) < (other.x, other.y) }
+
 // Returns the fewest steps that cover an offset.
 pub fn Connectivity.length(self, offset: Offset) -> Int {
   match self {

@@ -36,7 +36,7 @@ fn least_reading(chain: Chain) -> Reading {
     ahead = chain.cells[forward.index(chain, position)]
     behind = chain.cells[backward.index(chain, position)]
     if ahead != behind {
-      return if precedes(ahead, behind) { forward } else { backward }
+      return if ahead.precedes(behind) { forward } else { backward }
     }
   }
 
@@ -67,7 +67,7 @@ fn least_start(chain: Chain, way: Way) -> Size {
     }
 
     // Each start within the loser's matched cells would lose too, to its twin among the winner's.
-    if precedes(ours, theirs) {
+    if ours.precedes(theirs) {
       rival += matched + 1
     } else {
       best = max(best + matched + 1, rival)
@@ -79,8 +79,6 @@ fn least_start(chain: Chain, way: Way) -> Size {
 
   chain.wrapped(way.step * best)
 }
-
-fn precedes(a: Cell, b: Cell) -> Bool { (a.x, a.y) < (b.x, b.y) }
 
 // Returns the chain with its cells in a reading's order.
 fn Reading.of(self, chain: Chain) -> Chain {

@@ -1,8 +1,9 @@
 // The cells of a straight segment.
 
-part proofs/segment_laws
+part dashed_segment, proofs/segment_laws
 
 import ./clip { Rect, Span, is_onward, keeps_heading, span_is_what_shows, visible_span }
+import ./dashes { Dashes }
 import ./grid { Cell, Connectivity, Coordinate, Difference }
 import ./straight { Strip, Vector, between, cross, is_direct, is_straight }
 
@@ -60,11 +61,20 @@ internal fn Segment.first_cells_in(self, count: Size, rect: Rect) -> SegmentCell
   require count <= @size()
   claim result.remaining() == @drawn()[..count].filter(cell => rect.holds(cell))
 
+  @cells_of(@span_in(count, rect))
+}
+
+// Returns which of the first few cells are in the rectangle.
+fn Segment.span_in(self, count: Size, rect: Rect) -> Span {
+  require count <= @size()
+  claim result.start <= result.end <= count
+  claim @drawn()[result.start..result.end] == @drawn()[..count].filter(cell => rect.holds(cell))
+
   heading = @from.offset_to(@to)
   span = visible_span(rect, heading, count, i => @cell(i))
   prove keeps_heading(@drawn(), heading) by { goes_one_way(self) }
   proof span_is_what_shows(rect, heading, @drawn()[..count], span)
-  @cells_of(span)
+  span
 }
 
 fn Segment.cells_of(self, span: Span) -> SegmentCells {
