@@ -29,6 +29,7 @@ pub type DashedSegmentCells = segment.DashedSegmentCells
 
 pub type Polyline = polyline.Polyline
 pub type PolylineCells = polyline.PolylineCells
+pub type DashedPolylineCells = polyline.DashedPolylineCells
 
 pub type Radius = circle.Radius
 pub type Circle = circle.Circle

@@ -4,6 +4,7 @@ import ./chain { Chain }
 import ./dashes { Dashes }
 import ./grid { Cell, Connectivity }
 import ./helpers { has_no_gap }
+import ./polyline { Polyline }
 import ./segment { Segment }
 
 // Returns the width of the narrowest band that holds a chain, or none if it isn't straight. A chain
@@ -74,4 +75,20 @@ pub fn counted_off(cells: [Cell], dashes: Dashes) -> List<Cell> {
   }
 
   kept
+}
+
+// Counts a polyline's cells off from the end, or the way round, that NOTES.md gives.
+pub fn dashed_polyline(shape: Polyline, dashes: Dashes) -> List<Cell> {
+  var route = shape.vertices.map(vertex => (vertex.x, vertex.y))
+  if route.is_empty() { return [] }
+  if shape.is_closed { route.push(route[0]) }
+  route.dedup()
+  (start, end) = (route[0], route[route.size - 1])
+  runs_forward = if start != end { start < end } else { route >= route.reversed() }
+
+  cells = shape.cells().list()
+  if runs_forward { return counted_off(cells, dashes) }
+  if not shape.is_closed { return counted_off(cells.reversed(), dashes).reversed() }
+  kept = counted_off([cells[0]] + cells[1..].reversed(), dashes)
+  [kept[0]] + kept[1..].reversed()
 }

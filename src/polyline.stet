@@ -1,12 +1,14 @@
 // The cells of segments that are joined end to end.
 
-part proofs/polyline_laws
+part dashed_polyline, proofs/polyline_laws
 
 import ./chain { is_linked, is_loop }
 import ./clip { Rect }
+import ./dashes { Dashes }
 import ./grid { Cell, Connectivity }
 import ./segment {
-  Segment, SegmentCells, is_a_shortest_path, joins_its_ends, reversing_keeps_the_cells,
+  DashedSegmentCells, Segment, SegmentCells, is_a_shortest_path, joins_its_ends,
+  reversing_keeps_the_cells,
 }
 
 // Each vertex has a side, which gives its cells up to the next vertex but not that one. An open

@@ -1,0 +1,103 @@
+// The cells of a dashed polyline.
+
+part of polyline
+
+// Yields those of `cells()` that are in a dash. The pattern carries on through the joins. It begins
+// at the end with the smaller x, or else the smaller y, or at the first cell if the polyline comes
+// back to that. Either way, a reversed polyline has the same cells.
+pub fn Polyline.dashed_cells(self, dashes: Dashes) -> DashedPolylineCells {
+  @dashed_cells_through(none, dashes)
+}
+
+// Yields those of `dashed_cells(dashes)` that are in the rectangle. Each side takes a binary
+// search.
+pub fn Polyline.dashed_cells_in(self, dashes: Dashes, rect: Rect) -> DashedPolylineCells {
+  @dashed_cells_through(rect, dashes)
+}
+
+fn Polyline.dashed_cells_through(self, window: Rect?, dashes: Dashes) -> DashedPolylineCells {
+  var position = 0, first: Cell? = none
+  if @is_dashed_backward() {
+    // A closed polyline's pattern begins one step past its last cell, which is at its first. So
+    // that one is drawn even if it's in a gap when the pattern comes round to it again.
+    position = dashes.position_to_end_at(if @is_closed { @size() } else { @size() - 1 })
+    is_shown = window is not some(rect) or rect.holds(@vertices[0])
+    if @is_closed and dashes.ahead_of(position).gap > 0 and is_shown { first = @vertices[0] }
+  }
+
+  DashedPolylineCells {
+    polyline: self,
+    window,
+    dashes,
+    position,
+    first,
+    current: none,
+    next_side: 0,
+  }
+}
+
+// Whether the pattern runs against the order of the cells. Reversing a polyline changes the answer,
+// unless it passes the same vertices either way.
+fn Polyline.is_dashed_backward(self) -> Bool {
+  if @vertices.is_empty() { return false }
+  var front = 0, back = if @is_closed { @vertices.size } else { @vertices.size - 1 }
+  if @passed(front) != @passed(back) { return @passed(back).precedes(@passed(front)) }
+
+  // It ends where it starts, so it sets off toward the greater vertex, as a circle does.
+  while front < back {
+    (ahead, behind) = (@passed(front + 1), @passed(back - 1))
+    (front_repeats, back_repeats) = (ahead == @passed(front), behind == @passed(back))
+    if ahead != behind and not front_repeats and not back_repeats { return ahead.precedes(behind) }
+
+    // Each end waits for the other to get past a repeated vertex.
+    if front_repeats or not back_repeats { front += 1 }
+    if back_repeats or not front_repeats { back -= 1 }
+  }
+
+  false
+}
+
+// Returns the vertex that's reached after some sides. All of a closed one's lead back to its first.
+fn Polyline.passed(self, sides: Int) -> Cell {
+  require 0 <= sides <= @vertices.size, @vertices.size > 0
+
+  @vertices[if sides < @vertices.size { sides } else { 0 }]
+}
+
+pub type DashedPolylineCells {
+  polyline: read Polyline,
+  window: Rect?,
+  dashes: Dashes,
+  // Where the polyline's first cell is in the pattern.
+  position: Int,
+  // That cell, if it's still to come and its side won't give it.
+  first: Cell?,
+  // What's left of the side before `next_side`.
+  current: DashedSegmentCells?,
+  next_side: Size,
+}
+
+pub DashedPolylineCells is Iterator {
+  fn next(edit self) -> Cell? {
+    loop {
+      if edit @current is some(cells) and cells.next() is some(cell) { return cell }
+      if @first.take() is some(cell) { return cell }
+      if @next_side == @polyline.vertices.size { return none }
+      @current = @polyline.dashed_cells_of(@next_side, @window, @dashes, @position)
+      @next_side += 1
+    }
+  }
+}
+
+fn Polyline.dashed_cells_of(
+  self,
+  side: Int,
+  window: Rect?,
+  dashes: Dashes,
+  position: Int,
+) -> DashedSegmentCells {
+  require 0 <= side < @vertices.size
+
+  count = @starts[side + 1] - @starts[side]
+  @segment(side).first_dashed_cells(count, window, dashes, position + @starts[side])
+}
