@@ -64,6 +64,12 @@ internal spec fn is_onward(from: Cell, to: Cell, heading: Offset) -> Bool {
     and (if heading.dy >= 0 { from.y <= to.y } else { from.y >= to.y })
 }
 
+// Whether a span has just those of a path's cells that are in the rectangle.
+internal spec fn Rect.shows_just(self, path: [Cell], span: Span) -> Bool {
+  span.start <= span.end <= path.size
+    and every i in 0..path.size { @holds(path[i]) == (span.start <= i < span.end) }
+}
+
 // What the two searches find at the span's ends is enough to place every cell.
 internal proof fn span_is_what_shows(rect: Rect, heading: Offset, path: [Cell], span: Span) {
   require keeps_heading(path, heading), span.start <= span.end <= path.size
@@ -71,6 +77,7 @@ internal proof fn span_is_what_shows(rect: Rect, heading: Offset, path: [Cell], 
   require span.start == path.size or not rect.is_ahead_of(path[span.start], heading)
   require span.end == span.start or not rect.is_behind(path[span.end - 1], heading)
   require span.end == path.size or rect.is_behind(path[span.end], heading)
+  claim rect.shows_just(path, span)
   claim path.filter(cell => rect.holds(cell)) == path[span.start..span.end]
 
   prove every i in 0..path.size { rect.holds(path[i]) == (span.start <= i < span.end) }
