@@ -13,8 +13,8 @@ part proofs/drawing_laws
 
 import ./band { Band }
 import ./grid { Cell, Connectivity, Offset }
-import ./polyline { Polyline, joined, joined_has_its_ends, joined_is_linked, segment_is_reversible }
-import ./segment { Segment, goes_one_way, joins_its_ends }
+import ./polyline { Polyline, joined, joined_has_its_ends, joined_is_linked }
+import ./segment { Segment, goes_one_way, joins_its_ends, segment_is_reversible }
 import ./straight {
   Strip, band_shows_straight, is_heading_of, is_narrowest, is_straight, part_is_straight,
 }

@@ -3,7 +3,10 @@
 part dashed_circle, proofs/circle_laws, proofs/winding_laws
 
 import ./clip { Rect, Span, is_onward, keeps_heading, span_is_what_shows, visible_span }
-import ./dashes { Dashes }
+import ./dashes {
+  Ahead, Dashes, clipping_keeps_the_pattern, dash_follows_the_gap, is_picked_from,
+  never_adds_or_moves_a_cell, no_gap_is_solid, pattern_carries_on,
+}
 import ./grid { Cell, Connectivity, Offset, max_coordinate, min_coordinate }
 import ./straight { Vector, between, cross, vector }
 
@@ -120,6 +123,7 @@ fn Circle.quadrant_size(self, quadrant: Quadrant) -> Size {
 
 fn Circle.visible_steps(self, quadrant: Quadrant, rect: Rect) -> Span {
   claim result.start <= result.end <= @quadrant_size(quadrant)
+  claim rect.shows_just(@arc(quadrant), result)
   claim @arc(quadrant)[result.start..result.end] == @arc(quadrant).filter(cell => rect.holds(cell))
 
   heading = heading_in(quadrant)

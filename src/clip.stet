@@ -64,6 +64,11 @@ internal spec fn is_onward(from: Cell, to: Cell, heading: Offset) -> Bool {
     and (if heading.dy >= 0 { from.y <= to.y } else { from.y >= to.y })
 }
 
+// The cells that are in a window, or all of them if there is none.
+internal spec fn shown(cells: [Cell], window: Rect?) -> List<Cell> {
+  if window is some(rect) { cells.filter(cell => rect.holds(cell)) } else { cells }
+}
+
 // Whether a span has just those of a path's cells that are in the rectangle.
 internal spec fn Rect.shows_just(self, path: [Cell], span: Span) -> Bool {
   span.start <= span.end <= path.size

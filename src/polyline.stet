@@ -1,14 +1,17 @@
 // The cells of segments that are joined end to end.
 
-part dashed_polyline, proofs/polyline_laws
+part dashed_polyline, proofs/polyline_laws, proofs/dashed_polyline_laws
 
 import ./chain { is_linked, is_loop }
-import ./clip { Rect }
-import ./dashes { Dashes }
+import ./clip { Rect, shown }
+import ./dashes {
+  Dashes, is_picked_from, never_adds_or_moves_a_cell, no_gap_is_solid, pattern_carries_on,
+  pattern_reverses,
+}
 import ./grid { Cell, Connectivity }
 import ./segment {
   DashedSegmentCells, Segment, SegmentCells, is_a_shortest_path, joins_its_ends,
-  reversing_keeps_the_cells,
+  segment_is_reversible,
 }
 
 // Each vertex has a side, which gives its cells up to the next vertex but not that one. An open
@@ -89,6 +92,7 @@ fn Polyline.segment(self, side: Int) -> Segment {
 // Returns a polyline with the same cells in reverse, except that a closed one keeps its first.
 pub fn Polyline.reversed(self) -> Polyline {
   claim result.drawn() == backward(@drawn(), @is_closed)
+  claim result.vertices == backward(@vertices, @is_closed)
   claim result.connectivity == @connectivity and result.is_closed == @is_closed
   claim never panics except [Polyline.through]
 

@@ -2,9 +2,12 @@
 
 part dashed_segment, proofs/segment_laws
 
-import ./clip { Rect, Span, is_onward, keeps_heading, span_is_what_shows, visible_span }
-import ./dashes { Dashes }
-import ./grid { Cell, Connectivity, Coordinate, Difference }
+import ./clip { Rect, Span, is_onward, keeps_heading, shown, span_is_what_shows, visible_span }
+import ./dashes {
+  Dashes, clipping_keeps_the_pattern, gap_draws_nothing, is_picked_from, never_adds_or_moves_a_cell,
+  no_gap_is_solid, pattern_reverses,
+}
+import ./grid { Cell, Connectivity, Coordinate, Difference, max_coordinate, min_coordinate }
 import ./straight { Strip, Vector, between, cross, is_direct, is_straight }
 
 pub data Segment { from: Cell, to: Cell, connectivity: Connectivity }
@@ -67,7 +70,7 @@ internal fn Segment.first_cells_in(self, count: Size, rect: Rect) -> SegmentCell
 // Returns which of the first few cells are in the rectangle.
 fn Segment.span_in(self, count: Size, rect: Rect) -> Span {
   require count <= @size()
-  claim result.start <= result.end <= count
+  claim rect.shows_just(@drawn()[..count], result)
   claim @drawn()[result.start..result.end] == @drawn()[..count].filter(cell => rect.holds(cell))
 
   heading = @from.offset_to(@to)

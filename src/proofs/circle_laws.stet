@@ -225,3 +225,15 @@ proof fn octant_ends_at_the_diagonal(radius: Int, quarter: Int, x: Int, y: Int) 
   require quarter >= 0, is_quarter(quarter, radius, :eight), 0 <= x <= y, is_height(y, radius, x)
   claim if x == y { 2 * x <= quarter } else { 2 * x < quarter }
 }
+
+proof fn quadrants_carry_on(circle: Circle, dashes: Dashes) {
+  claim dashes.counted_from(0, circle.drawn())
+    == dashes.counted_from(0, circle.arc(0))
+      + dashes.counted_from(circle.quarter, circle.arc(1))
+      + dashes.counted_from(2 * circle.quarter, circle.arc(2))
+      + dashes.counted_from(3 * circle.quarter, circle.arc(3))
+
+  pattern_carries_on(dashes, 0, circle.arc(0), circle.arc(1))
+  pattern_carries_on(dashes, 0, circle.arc(0) + circle.arc(1), circle.arc(2))
+  pattern_carries_on(dashes, 0, circle.arc(0) + circle.arc(1) + circle.arc(2), circle.arc(3))
+}

@@ -77,6 +77,25 @@ internal proof fn gap_draws_nothing(
   }
 }
 
+internal proof fn dash_follows_the_gap(
+  dashes: Dashes,
+  position: Int,
+  gap: Int,
+  dash: Int,
+  cells: [Cell],
+) {
+  require dashes.has_ahead(position, gap, dash)
+  claim dashes.counted_from(position, cells)
+    == if 0 <= gap < cells.size {
+      [cells[gap]] + dashes.counted_from(position + gap + 1, cells[gap + 1..])
+    } else {
+      []
+    }
+
+  gap_draws_nothing(dashes, position, gap, dash, cells)
+  pattern_repeats(dashes, position + gap, dashes.dash - dash, cells[min(gap, cells.size)..])
+}
+
 proof fn phase_is_mirrored(dashes: Dashes, position: Int) {
   claim dashes.draws(dashes.dash - 1 - position) == dashes.draws(position)
 

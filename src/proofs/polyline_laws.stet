@@ -79,16 +79,6 @@ proof fn joined_is_reversible(vertices: [Cell], connectivity: Connectivity) {
   }
 }
 
-pub proof fn segment_is_reversible(segment: Segment) {
-  claim segment.reversed().drawn() == segment.drawn().reversed()
-
-  prove every i in 0..segment.size() {
-    segment.reversed().drawn()[i] == segment.drawn()[segment.size() - 1 - i]
-  } by {
-    reversing_keeps_the_cells(segment, segment.size() - 1 - i)
-  }
-}
-
 proof fn joined_from_the_front(first: Cell, others: [Cell], connectivity: Connectivity) {
   require others.size > 0
   claim joined([first] + others, connectivity)
@@ -174,10 +164,6 @@ proof fn side_is_in_place(polyline: Polyline, side: Int) {
   sides_add_up(polyline, side)
   sides_add_up(polyline, polyline.vertices.size)
   later_sides_only_add(polyline, side + 1, polyline.vertices.size)
-}
-
-spec fn shown(cells: [Cell], window: Rect?) -> List<Cell> {
-  if window is some(rect) { cells.filter(cell => rect.holds(cell)) } else { cells }
 }
 
 spec fn rest_of(side: SegmentCells?) -> List<Cell> {

@@ -24,6 +24,22 @@ pub proof fn reversing_keeps_the_cells(segment: Segment, index: Int) {
   }
 }
 
+pub proof fn segment_is_reversible(segment: Segment) {
+  claim segment.reversed().drawn() == segment.drawn().reversed()
+
+  prove every i in 0..segment.size() {
+    segment.reversed().drawn()[i] == segment.drawn()[segment.size() - 1 - i]
+  } by {
+    reversing_keeps_the_cells(segment, segment.size() - 1 - i)
+  }
+}
+
+pub proof fn reversing_keeps_the_dashes(segment: Segment, dashes: Dashes) {
+  claim segment.reversed().drawn_dashed(dashes) == segment.drawn_dashed(dashes).reversed()
+
+  segment_is_reversible(segment)
+}
+
 pub proof fn joins_its_ends(segment: Segment) {
   claim segment.cell(0) == segment.from and segment.cell(segment.size() - 1) == segment.to
 }
@@ -254,6 +270,46 @@ proof fn advancing_keeps_rounding(
 ) {
   require index < steps, (to - from).abs() <= steps
   claim Ramp(from, to, steps, tie, index).advanced() == Ramp(from, to, steps, tie, index + 1)
+}
+
+// Whether a ramp is still on the grid after some more steps.
+spec fn Ramp.can_advance_by(self, count: Int) -> Bool {
+  count == 0
+    or (@steps > 0
+      and min_coordinate
+        <= @value + (count * @rise + @remainder).floor_div(@steps)
+        <= max_coordinate)
+}
+
+proof fn jumping_keeps_rounding(
+  from: Coordinate,
+  to: Coordinate,
+  steps: Size,
+  tie: Tie,
+  index: Size,
+  count: Size,
+) {
+  require index + count <= steps, (to - from).abs() <= steps
+  claim Ramp(from, to, steps, tie, index).can_advance_by(count)
+  claim Ramp(from, to, steps, tie, index).advanced_by(count)
+    == Ramp(from, to, steps, tie, index + count)
+
+  (before, after) = (Ramp(from, to, steps, tie, index), Ramp(from, to, steps, tie, index + count))
+  if count > 0 {
+    prove count * (to - from) + before.remainder
+      == (after.value - before.value) * steps + after.remainder
+    division_is_unique(
+      count * (to - from) + before.remainder,
+      steps,
+      after.value - before.value,
+      after.remainder,
+    )
+  }
+}
+
+proof fn division_is_unique(sum: Int, steps: Int, quotient: Int, remainder: Int) {
+  require sum == quotient * steps + remainder, 0 <= remainder < steps
+  claim sum.floor_div(steps) == quotient
 }
 
 internal proof fn goes_one_way(segment: Segment) {
