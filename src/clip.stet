@@ -85,7 +85,6 @@ internal proof fn span_is_what_shows(rect: Rect, heading: Offset, path: [Cell], 
   claim rect.shows_just(path, span)
   claim path.filter(cell => rect.holds(cell)) == path[span.start..span.end]
 
-  prove every i in 0..path.size { rect.holds(path[i]) == (span.start <= i < span.end) }
   prove path[..span.start].filter(cell => rect.holds(cell)).is_empty()
   prove path[span.end..].filter(cell => rect.holds(cell)).is_empty()
 }

@@ -233,6 +233,7 @@ proof fn quadrants_carry_on(circle: Circle, dashes: Dashes) {
       + dashes.counted_from(2 * circle.quarter, circle.arc(2))
       + dashes.counted_from(3 * circle.quarter, circle.arc(3))
 
+  // The pattern carries on across each axis in turn.
   pattern_carries_on(dashes, 0, circle.arc(0), circle.arc(1))
   pattern_carries_on(dashes, 0, circle.arc(0) + circle.arc(1), circle.arc(2))
   pattern_carries_on(dashes, 0, circle.arc(0) + circle.arc(1) + circle.arc(2), circle.arc(3))

@@ -2,7 +2,6 @@
 
 part of dashes
 
-// The first of the ticket's rules.
 pub proof fn never_adds_or_moves_a_cell(dashes: Dashes, cells: [Cell], position: Int) {
   claim is_picked_from(dashes.counted_from(position, cells), cells)
 
@@ -31,7 +30,6 @@ internal proof fn pattern_carries_on(dashes: Dashes, position: Int, a: [Cell], b
   if a.size > 0 { pattern_carries_on(dashes, position + 1, a[1..], b) }
 }
 
-// Positions that are a whole number of dashes and gaps apart have the same phase.
 proof fn phase_moves_on(dashes: Dashes, position: Int, count: Int) {
   claim dashes.phase(position + count) == dashes.phase(dashes.phase(position) + count)
 }
@@ -68,7 +66,6 @@ internal proof fn gap_draws_nothing(
     == dashes.counted_from(dashes.dash - dash, cells[min(gap, cells.size)..])
   claim dashes.phase(position + gap) == dashes.dash - dash
 
-  phase_moves_on(dashes, position, gap)
   if gap == 0 {
     pattern_repeats(dashes, position, dashes.dash - dash, cells)
   } else if cells.size > 0 {
@@ -98,8 +95,6 @@ internal proof fn dash_follows_the_gap(
 
 proof fn phase_is_mirrored(dashes: Dashes, position: Int) {
   claim dashes.draws(dashes.dash - 1 - position) == dashes.draws(position)
-
-  phase_moves_on(dashes, position, -position)
 }
 
 // A pattern reads the same backward from the end of a dash as forward from the start of one.
@@ -111,7 +106,6 @@ internal proof fn pattern_reverses(dashes: Dashes, position: Int, cells: [Cell])
     pattern_reverses(dashes, position, cells[1..])
     pattern_carries_on(dashes, position, cells[1..].reversed(), [cells[0]])
     phase_is_mirrored(dashes, position + cells.size - 1)
-    prove cells.reversed() == cells[1..].reversed() + [cells[0]]
   }
 }
 
@@ -128,7 +122,6 @@ internal proof fn clipping_keeps_the_pattern(
     == dashes.counted_from(position + span.start, path[span.start..span.end])
 
   (before, inside, after) = (path[..span.start], path[span.start..span.end], path[span.end..])
-  prove path == before + (inside + after)
   pattern_carries_on(dashes, position, before, inside + after)
   pattern_carries_on(dashes, position + span.start, inside, after)
   all_or_none_show(dashes, position, before, rect, false)

@@ -12,7 +12,6 @@ pub proof fn reversing_keeps_the_dashes(polyline: Polyline, dashes: Dashes) {
   if polyline.vertices.size > 0 {
     prove reversed.route() == route.reversed()
     backward_twice(polyline.drawn(), is_closed)
-    backward_twice(dashes.counted_from(0, reversed.drawn()), is_closed)
     if route[0] == route[route.size - 1] {
       setting_off_reverses(route)
       if setting_off(route) == 0 { retraces_itself(route, polyline.connectivity) }
@@ -58,9 +57,7 @@ proof fn setting_off_reverses(route: [Cell]) {
     setting_off_reverses(route[1..])
     setting_off_reverses(route[..last])
     setting_off_reverses(route[1..last])
-    prove route.reversed()[1..] == route[..last].reversed()
     prove route.reversed()[..last] == route[1..].reversed()
-    prove route.reversed()[1..last] == route[1..last].reversed()
   }
 }
 
@@ -69,13 +66,11 @@ proof fn retraces_itself(route: [Cell], connectivity: Connectivity) {
   claim joined(route.reversed(), connectivity) == joined(route, connectivity)
 
   (last, back) = (route.size - 1, route.reversed())
-  if last < 2 {
-    prove back == route
-  } else if route[1] == route[0] and route[last - 1] != route[last] {
+  if last < 2 { return }
+  if route[1] == route[0] and route[last - 1] != route[last] {
     retraces_itself(route[1..], connectivity)
     repeats_add_nothing(route, connectivity)
     repeats_add_nothing(back, connectivity)
-    prove back[..last] == route[1..].reversed()
   } else if route[1] != route[0] and route[last - 1] == route[last] {
     retraces_itself(route[..last], connectivity)
     repeats_add_nothing(route, connectivity)
@@ -86,7 +81,6 @@ proof fn retraces_itself(route: [Cell], connectivity: Connectivity) {
     prove back[1..last] == route[1..last].reversed()
     joined_from_the_front(route[0], route[1..last], connectivity)
     joined_from_the_front(back[0], back[1..last], connectivity)
-    prove route[..last] == [route[0]] + route[1..last] and back[..last] == [back[0]] + back[1..last]
   }
 }
 
@@ -97,11 +91,6 @@ proof fn repeats_add_nothing(route: [Cell], connectivity: Connectivity) {
 
   claim if route[0] == route[1] { cells == joined(route[1..], connectivity) }
   claim if route[last - 1] == route[last] { cells == joined(route[..last], connectivity) }
-
-  prove route == [route[0]] + route[1..]
-  joined_from_the_front(route[0], route[1..], connectivity)
-  joined_has_its_ends(route[1..], connectivity)
-  joins_its_ends(Segment(route[0], route[1], connectivity))
 }
 
 // A pattern that runs backward is one that runs forward from some other position, except at a
@@ -115,14 +104,12 @@ proof fn backward_is_forward(dashes: Dashes, cells: [Cell], is_closed: Bool, pos
   claim dashed == first + dashes.counted_from(position, cells)
   claim is_picked_from(dashed, cells) and (dashes.gap > 0 or dashed == cells)
 
-  if dashes.gap == 0 { no_gap_is_solid(dashes, cells, position) }
   if is_closed {
     pattern_reverses(dashes, 1, cells[1..])
     never_adds_or_moves_a_cell(dashes, cells[1..], position + 1)
     prove dashed == [cells[0]] + dashes.counted_from(position + 1, cells[1..])
   } else {
     pattern_reverses(dashes, 0, cells)
-    never_adds_or_moves_a_cell(dashes, cells, position)
   }
 }
 

@@ -296,8 +296,6 @@ proof fn jumping_keeps_rounding(
 
   (before, after) = (Ramp(from, to, steps, tie, index), Ramp(from, to, steps, tie, index + count))
   if count > 0 {
-    prove count * (to - from) + before.remainder
-      == (after.value - before.value) * steps + after.remainder
     division_is_unique(
       count * (to - from) + before.remainder,
       steps,
