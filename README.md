@@ -1,10 +1,10 @@
 # digital
-Draws segments, polylines and circles as exact chains of grid cells, and works backward from a chain to its straight runs, tangents, corners and a polyline that fits it. It's a Stet package for pixel editors and outline analyzers. Everything is done in whole numbers, except for tangents, corners and choosing which cells a fit should try as vertices.
+Draws segments, polylines and circles as exact chains of grid cells, solid or dashed, and works backward from a chain to its straight runs, tangents, corners and a polyline that fits it. It's a Stet package for pixel editors and outline analyzers. Everything is done in whole numbers, except for tangents, corners and choosing which cells a fit should try as vertices.
 
 Add it with `stet add DIR grid/digital`, where DIR is this folder.
 
 ```stet
-import grid/digital { Cell, Chain, Circle, Polyline, Rect, Segment }
+import grid/digital { Cell, Chain, Circle, Dashes, Polyline, Rect, Segment }
 
 fn main() {
   // (0, 0), (1, 0), (2, 1), (3, 1), (4, 2), (5, 2)
@@ -14,6 +14,10 @@ fn main() {
   window = Rect(Cell(0, 0), Cell(63, 63))
   horizon = Circle(Cell(32, 1_000_020), 1_000_000, :four)
   Console.print("{horizon.cells_in(window).count()} cells show")
+
+  // A long dashed guide. It has (2, 0), (3, 0), (4, 0), (5, 0), (9, 0) and so on in the window.
+  guide = Segment(Cell(-2_000_000_000, 0), Cell(2_000_000_000, 0))
+  for cell in guide.dashed_cells_in(Dashes(4, 3), window) { Console.print("({cell.x}, {cell.y})") }
 
   // A stroke that goes right, and then along y. It has the runs 0 to 10 and 10 to 20.
   cells = Segment(Cell(0, 0), Cell(10, 0)).cells().list()
@@ -45,6 +49,17 @@ Coordinates run from -2³¹ to 2³¹ - 1. `Cell(x, y)` panics outside that range
 | `cells()` | An iterator over a shape's cells, in order. `list()` collects them. |
 | `cells_in(Rect(min, max))` | The same, for just the cells in a rectangle, which includes `min` and `max`. Finding them takes a binary search, however large the shape is, or one for each side of a polyline. |
 | `size()`, `cell(index)` | The number of cells, and any one of them, in constant time. A polyline's `cell` takes a binary search of its sides. |
+
+## Dashing
+| Call | What it gives |
+|-|-|
+| `Dashes(dash, gap)` | A pattern, with both lengths in cells. It fails if the dash is less than 1 or the gap is negative. Neither has an upper limit. |
+| `dashed_cells(dashes)` | An iterator over those of a segment's, a polyline's or a circle's cells that are in a dash, in the shape's order. |
+| `dashed_cells_in(dashes, rect)` | The same, for just the cells in a rectangle. Neither a gap nor what's outside is walked. |
+
+The pattern begins with a dash, carries on through a polyline's joins, and stops where the shape runs out. Each cell counts as one, each time that it's passed. Reversing a shape doesn't move its dashes, because the shape decides where the pattern begins:
+- On a segment or an open polyline, it begins at the end with the smaller x, or else the smaller y. So the first cell that you get may be partway through a dash, or past a gap.
+- On a circle, or a polyline that ends where it starts, it begins at the first cell, and the last dash may run into the first. It sets off the way that a circle is drawn, or toward the greater of the polyline's two neighboring vertices, by x and then y. NOTES.md has the ties.
 
 ## Recognizing
 A *band* with the slope (dx, dy) is the cells for which `0 <= dx * y - dy * x - low < width`. Its width is `max(|dx|, |dy|)` with diagonal steps, and `|dx| + |dy|` without. A chain is *straight* if it takes the fewest possible steps between its ends, and some band holds all of its cells.
@@ -89,6 +104,13 @@ Drawing:
 - With diagonal steps, a circle has exactly the midpoint circle's cells. Without them, it has exactly the cells that the true circle passes through. Either way, the true circle passes through each one.
 - A circle starts at its greatest x, sets off toward greater y, goes round once and repeats no cell. Each cell is a neighbor of the next, and the last of the first. With a radius of 0, it's just its center.
 
+Dashing:
+- `Dashes` fails exactly when the dash is less than 1 or the gap is negative.
+- A dashed segment, polyline or circle has exactly the cells that the pattern counts off, from the end and in the direction described above.
+- Those are some of the solid shape's cells, in its order, and all of them if the gap is 0.
+- Clipping gives exactly those of the dashed cells that are in the rectangle, in the same order.
+- Reversing a dashed segment or polyline gives the same cells in reverse, after a closed one's first. A polyline that has the same cells either way, as one that goes out and back may, can give them in the same order instead.
+
 Recognizing:
 - `Chain.open` and `Chain.closed` accept exactly the lists that have no gap, and otherwise fail with the first gap's index. A loop's closing step is looked at last.
 - A chain holds the cells that it was given, less the copy of a loop's first cell at its end. `chain.cell(index)` goes round a loop in both directions.
@@ -105,9 +127,9 @@ Fitting:
 - Every piece fits, and no vertex is spare. If a whole open chain fits, it has no vertex but its ends.
 - The polyline, drawn again, can be walked together with the whole chain within the tolerance. At 0 it has exactly the chain's cells, with a loop begun at its first vertex.
 
-Drawing, clipping, tracking, making a chain, and finding its runs, tangents, corners and a fit never panic, anywhere on the grid, unless memory runs out. The proofs leave out one step, which is making a polyline, as `reversed()` and `fit` also do. Its count of cells is checked at run time.
+Drawing, dashing, clipping, tracking, making a chain, and finding its runs, tangents, corners and a fit never panic, anywhere on the grid, unless memory runs out. The proofs leave out one step, which is making a polyline, as `reversed()` and `fit` also do. Its count of cells is checked at run time.
 
-The proofs stop at their definitions, such as "straight", "in the rectangle", "fits" and the midpoint rule. Tests compare those four with plain versions: a search of every slope, a filter, a search of every walk, and the textbook midpoint algorithm. No proof says which way a tangent points, which cells are corners, which of the valid fits is chosen, or how fast a call is.
+The proofs stop at their definitions, such as "straight", "in the rectangle", "fits", "in a dash" and the midpoint rule. Tests compare those five with plain versions: a search of every slope, a filter, a search of every walk, counting cells off one dash at a time, and the textbook midpoint algorithm. No proof says which way a tangent points, which cells are corners, which of the valid fits is chosen, or how fast a call is.
 
 ## What's checked at run time
 A coordinate has to be on the grid, and the index that's given to `cell(index)` has to be one that the shape or chain has. Either mistake panics. So does making a polyline of 2⁶³ cells or more, which takes over a billion vertices.
@@ -120,3 +142,5 @@ A coordinate has to be on the grid, and the index that's given to `cell(index)` 
 - That a fit has the same vertices from any start and either way, on scribbles, circles and loops that repeat themselves.
 - A rectangle's four vertices. Clean ones are tried at random. So are ragged ones, with edges that wave, jump between the extremes or differ at every cell, and fewer than 1 in 1,000 of those had any other number.
 - How long a fit takes, on the shapes named above, a tight coil and many laps of a tiny square. No bound is known for every possible chain.
+- That a polyline which traces a segment or a circle has the same dashes as that does.
+- How long dashing takes. On large shapes, whole or clipped, it's one to three times as long as drawing them solid, and less with long gaps.

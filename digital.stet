@@ -1,5 +1,5 @@
-// Draws segments, polylines and circles as exact chains of grid cells, finds the straight runs in
-// a chain, and fits a polyline to one.
+// Draws segments, polylines and circles as exact chains of grid cells, solid or dashed, finds the
+// straight runs in a chain, and fits a polyline to one.
 
 pub module
 

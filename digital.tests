@@ -6,6 +6,12 @@ test "the README's huge circle crosses its window in one row" {
     == List.filled_by(64, x => Cell(x, 20))
 }
 
+test "the README's guide is dashed in its window" {
+  guide = Segment(Cell(-2_000_000_000, 0), Cell(2_000_000_000, 0))
+  cells = guide.dashed_cells_in(Dashes(4, 3), Rect(Cell(0, 0), Cell(63, 63))).list()
+  expect cells.size == 36 and cells[..5].map(cell => cell.x) == [2, 3, 4, 5, 9]
+}
+
 test "the README's stroke has two runs and a corner" {
   cells = Segment(Cell(0, 0), Cell(10, 0)).cells().list()
     + Segment(Cell(10, 1), Cell(10, 10)).cells().list()
