@@ -50,6 +50,6 @@
 - A dashed shape has a dash's cells, skips a gap's, and so on in turn, until it runs out. Each cell counts as one, whether its step is diagonal or not, and each time that it's passed. The pattern carries on through a polyline's joins.
 - A dash of less than 1 is refused, and so is a negative gap. If both are wrong, the failure names the dash. Neither has an upper limit.
 - On a segment or an open polyline, the pattern begins with a dash at the lesser end: the one with the smaller x, or else the smaller y. The cells still come in the order that they're drawn.
-- Round a circle or a closed polyline, the pattern begins with a dash at the first cell, so the last dash may run into the first. It goes the way that a circle is drawn.
+- Round a circle or a closed polyline, the pattern begins with a dash at the first cell, so the last dash may run into the first. Round a circle, it goes the way that the cells do.
 - On a polyline that ends where it starts, whether it's closed or open, the pattern sets off toward the greater of the vertices on either side of that cell. If they're the same, the next two decide, and so on. A vertex that's repeated in a row counts once.
 - If a polyline passes the same vertices either way, as one that goes out and back does, the pattern follows the drawing. Reversing it changes nothing, so its dashed cells come in the same order too.
