@@ -99,7 +99,7 @@ Drawing:
 - A reversed segment has the same cells in reverse.
 - Clipping a segment or a circle gives exactly those of its cells that are in the rectangle, in the same order.
 - A polyline's cells are its sides' segments, joined as described above, and `size()`, `cell(index)` and `cells()` all agree with that. They make a valid chain, open or closed as it is.
-- Reversing a polyline gives the same cells in reverse, after a closed one's first. Clipping it gives exactly those that are in the rectangle, in the same order.
+- Reversing a polyline gives the same cells in reverse, except that a closed one keeps its first. Clipping it gives exactly those that are in the rectangle, in the same order.
 - A segment joins its ends in the fewest allowed steps, and the true line touches each of its cells. Of the cells that are as many steps along, it takes the nearest to that line. A tie goes to the greater x or y, and to the greater x without diagonal steps.
 - With diagonal steps, a circle has exactly the midpoint circle's cells. Without them, it has exactly the cells that the true circle passes through. Either way, the true circle passes through each one.
 - A circle starts at its greatest x, sets off toward greater y, goes round once and repeats no cell. Each cell is a neighbor of the next, and the last of the first. With a radius of 0, it's just its center.
@@ -109,17 +109,17 @@ Dashing:
 - A dashed segment, polyline or circle has exactly the cells that the pattern counts off, from the end and in the direction described above.
 - Those are some of the solid shape's cells, in its order, and all of them if the gap is 0.
 - Clipping gives exactly those of the dashed cells that are in the rectangle, in the same order.
-- Reversing a dashed segment or polyline gives the same cells in reverse, after a closed one's first. A polyline that has the same cells either way, as one that goes out and back may, can give them in the same order instead.
+- Reversing a segment or a polyline doesn't move its dashes. Their cells come in reverse, except that a closed polyline keeps its first. If the solid polyline reads the same both ways, as when it goes out and back, they may keep their order instead.
 
 Recognizing:
-- `Chain.open` and `Chain.closed` accept exactly the lists that have no gap, and otherwise fail with the first gap's index. A loop's closing step is looked at last.
+- `Chain.open` and `Chain.closed` accept exactly the lists in which each cell is a neighbor of the one before, so the same cell twice in a row is refused. A failure has the index of the first cell that isn't. A loop's closing step is looked at last.
 - A chain holds the cells that it was given, less the copy of a loop's first cell at its end. `chain.cell(index)` goes round a loop in both directions.
-- Every drawn segment is recognized as one straight run.
+- Every solid segment is recognized as one straight run, if the chain makes the same choice of `:four` or `:eight` as the segment.
 - A tracker takes a cell exactly when the chain stays straight.
 - A tracker's or a run's band holds all of its cells, and no narrower band does.
 - That band's slope is in lowest terms, and points the way that the chain goes: each cell is further along it than all of the earlier ones.
 - Each reported run is straight, and wouldn't be with the next cell at either end. Every such run is reported once, in order, and every straight stretch is inside one of them, for open and closed chains.
-- `tangents()` has an entry for each cell. Corners are different cells of the chain, in order, and none is an open chain's end.
+- `tangents()` has an entry for each cell. Corners come in order of index, and none is at an open chain's first or last. No index comes twice, though a cell can if the chain passes it twice.
 
 Fitting:
 - `fit` fails exactly when the tolerance is negative, and always finishes.
@@ -127,9 +127,9 @@ Fitting:
 - Every piece fits, and no vertex is spare. If a whole open chain fits, it has no vertex but its ends.
 - The polyline, drawn again, can be walked together with the whole chain within the tolerance. At 0 it has exactly the chain's cells, with a loop begun at its first vertex.
 
-Drawing, dashing, clipping, tracking, making a chain, and finding its runs, tangents, corners and a fit never panic, anywhere on the grid, unless memory runs out. The proofs leave out one step, which is making a polyline, as `reversed()` and `fit` also do. Its count of cells is checked at run time.
+Drawing, dashing, clipping, tracking, making a chain, and finding its runs, tangents, corners and a fit never panic, anywhere on the grid, unless memory runs out. That isn't proved of making a polyline, which a polyline's `reversed()` and a chain's `fit` also do. The next section says what's checked at run time.
 
-The proofs stop at their definitions, such as "straight", "in the rectangle", "fits", "in a dash" and the midpoint rule. Tests compare those five with plain versions: a search of every slope, a filter, a search of every walk, counting cells off one dash at a time, and the textbook midpoint algorithm. No proof says which way a tangent points, which cells are corners, which of the valid fits is chosen, or how fast a call is.
+The proofs take their definitions on trust, such as "straight", "in the rectangle", "fits", "in a dash" and the midpoint rule. Tests compare each of those five with a slow, plain version. No proof says which cells have a tangent or which way it points, which cells are corners or how far they turn, which of the valid fits is chosen, or how fast a call is.
 
 ## What's checked at run time
 A coordinate has to be on the grid, and the index that's given to `cell(index)` has to be one that the shape or chain has. Either mistake panics. So does making a polyline of 2⁶³ cells or more, which takes over a billion vertices.
