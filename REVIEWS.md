@@ -29,3 +29,28 @@ The owner has accepted the limits below before. They're unchanged:
 
 One more is stated in README.md:
 - Cells 17 to 1,016 of the segment from (0, 0) to (10007, 6181) are one straight run, but their fit at tolerance 0 has 227 vertices. At 1 it has two.
+
+## 2027-01-08, at f0ce064
+A second look, at what the review above didn't try. One small bug, where the dashes follow NOTES.md but not README.md. The code hasn't changed, so the bug above is still open.
+
+### Bug: a polyline with just a circle's cells has other dashes than the circle
+- **Input.** The closed polyline (2, 0), (1, 2), (−1, 2), (−2, 1), (−2, −1), (−1, −2), (1, −2), (2, −1), with `Dashes(2, 2)`. Its `cells()` equal those of `Circle(Cell(0, 0), 2)`, with the same start and order.
+- **Right answer.** The circle's dashes: (2, 0), (2, 1), (−1, 2), (−2, 1), (−1, −2), (0, −2). README.md says, under "What's only tested", that "a polyline which traces a segment or a circle has the same dashes as that does".
+- **What it did.** It gave (2, 0), (0, 2), (−1, 2), (−2, −1), (−1, −2), (2, −1), which is the pattern going round the other way.
+- NOTES.md's rule on setting off toward the greater vertex asks for what it did, so the two pages disagree. It's the same rule that lets an added vertex move a loop's dashes, above.
+
+### What I tried
+All of it went through a program that added the package as a user would. Each shape was tried with and without diagonal steps, except the drawn polylines that were fitted. None of these broke a promise:
+- Every chain of up to 7 steps, or 11 without diagonal ones, which is 8 million. Tangents were missing just where NOTES.md says. Fits at 0 and 1 had the same vertices either way, and from every start of those that close.
+- Corners of 8.7 million open arcs of drawn circles, of whole circles from radius 6,001 to 13,999, and of 3,000 arcs with radii up to about a billion.
+- Corners of 12 million open pieces of filled rectangles, with 14 or 15 cells on each side. The worst was 2.06 cells from its vertex, near upright, and the worst turn was 12° out.
+- Corners of the drawn regular polygons at every tenth of a degree, and of 2.4 million drawn Vs that turn by 80° to 179°. Each V had one, within 2 cells of its tip and with the right sign.
+- Corners and fits of 900,000 rectangles that were traced along the pixels' edges, or by the cells just outside, and of 3,000 that are about 20 wide and 5,000 or more long. Discs that were traced in those ways had no corners up to radius 1,000, but for one outside a disc of radius 2.
+- Fits of 400,000 narrow, ragged rectangles at five fixed tilts, including upright and 45°. All but 4 had four vertices.
+- Timing runs, tangents, corners and fits at eight tolerances up to 2⁶³ − 1, on 44 chains of 2 to 4 million cells. They included random walks, Hilbert curves, waves, hatching and laps, open and closed. No call took over 1.5 seconds.
+
+### For the owner to decide
+The notes allow these, but each could hurt a user.
+- **A drawn triangle can be fitted with hundreds of vertices at tolerance 0.** The cells of the closed polyline (136, 905), (252, 228), (246, 134) get 354, though those three draw them exactly. A third of random triangles in a square of 1,000 cells got more than three. At tolerance 1 or 2, none did.
+- **Tilted bars lose their corners outside README.md's "three to five cells thick".** With diagonal steps, the outline of |4x + 3y| ≤ 90, |4y − 3x| ≤ 15, which is 36 by 6, has none. That's rare at 6 thick, and I saw none lost at 7 or more.
+- **So do those that are two thick,** though NOTES.md gives such a bar one at each end, before it says that a thin bar's end may have none. The outline of |4x + 3y| ≤ 96, |4y − 3x| ≤ 5 has none. Tilted at random, 7% of filled bars that are two thick lack a corner at one end or both, or 28% without diagonal steps. Those that I drew as two segments a cell apart had both.
