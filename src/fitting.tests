@@ -45,6 +45,17 @@ test "a drawn segment has just its ends, even at tolerance 0" {
   expect Chain.open(cells, connectivity).fit(0).indexes == [0, cells.size - 1]
 }
 
+test "a drawn triangle has three vertices at tolerance 0" {
+  connectivity = each(Connectivity.all)
+  cells = polyline([(136, 905), (252, 228), (246, 134), (136, 905)], connectivity)
+  expect Chain.closed(cells, connectivity).fit(0).indexes.size == 3
+}
+
+test "a drawn stroke of three sides has four vertices at tolerance 0" {
+  cells = polyline([(169, 9), (164, 68), (194, 197), (99, 70)], :eight)
+  expect Chain.open(cells).fit(0).indexes.size == 4
+}
+
 // Checks each rule of a fit by the model.
 fn expect_fit(chain: Chain, tolerance: Int) {
   fitting = chain.fit(tolerance)
