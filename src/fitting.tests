@@ -56,6 +56,22 @@ test "a drawn stroke of three sides has four vertices at tolerance 0" {
   expect Chain.open(cells).fit(0).indexes.size == 4
 }
 
+test "at least 95 in 100 drawn polylines are fitted exactly with no more vertices than they had" {
+  set_time_limit(120s)
+  (connectivity, is_closed) = (each(Connectivity.all), each(true, false))
+  var rng = random.new(26)
+  for count in 3..=6 {
+    var misses = 0
+    for _ in 0..100 {
+      points: List<(Int, Int)> = List.filled_by(count, _ => (rng.below(1000), rng.below(1000)))
+      cells = polyline(if is_closed { points + [points[0]] } else { points }, connectivity)
+      if chain_of(cells, connectivity, is_closed).fit(0).indexes.size > count { misses += 1 }
+    }
+
+    expect misses <= 5
+  }
+}
+
 // Checks each rule of a fit by the model.
 fn expect_fit(chain: Chain, tolerance: Int) {
   fitting = chain.fit(tolerance)
