@@ -44,6 +44,7 @@
 - A fit's vertices cut the chain into pieces, each from one vertex to the next, both included. A loop's last piece goes round to its first vertex, so a lone vertex's piece is the whole loop.
 - A piece fits if it and the drawn segment between its ends can be walked together from start to end, always within the tolerance of each other in x and in y. Either may wait, or both may step at once, but neither skips a cell or goes back. A negative tolerance is refused, even for an empty chain.
 - A vertex is spare if the joined piece would fit without it. An open chain's ends and a loop's lone vertex are never spare. If a whole open chain fits, its ends are its only vertices. Otherwise a fit may have more than the fewest possible.
+- At tolerance 0, at least 95 in 100 drawn polylines are fitted with no more vertices than they were drawn with. That's a share of those with 3 to 6 vertices at random in a square of 1,000 cells, whether they're open or closed, with diagonal steps or without.
 - A fit's vertices are the same set of cells whichever way the chain goes, and wherever a loop starts. If a chain reads the same from two places, as one that goes out and back does, which visit to a cell is the vertex can differ.
 - At tolerance 2, a cleanly filled rectangle with sides of 20 or more is fitted with four vertices, each within 3 cells of a true one in x and in y. With edges that wander by up to half a cell, at least 99 in 100 still have four.
 - Such a ragged shape is filled up to an edge that's anywhere within half a cell of the true one, measured straight across it. That edge may wave, drift, jump between the two extremes, or differ for every cell. The 99 in 100 is a share of such rectangles taken at random, and not of ones that are picked to be hard.

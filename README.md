@@ -88,7 +88,8 @@ The last three calls take time in proportion to the total length of the runs. On
 
 A piece *fits* if it and the drawn segment between its ends can be walked together from start to end, always within the tolerance of each other in x and in y. Either may wait, but neither skips a cell or goes back.
 - Every piece fits, and no vertex is *spare*: without it, the joined piece wouldn't fit. That excepts an open chain's ends, which are always vertices, and a loop's lone vertex.
-- If a whole open chain fits, its ends are its only vertices. Otherwise there may be more than the fewest possible. That's most marked at tolerance 0, where even a straight run that isn't exactly the segment between its ends can have a vertex every few cells.
+- If a whole open chain fits, its ends are its only vertices. Otherwise there may be more than the fewest possible. At tolerance 0, even a straight run needs more than its ends, unless it's exactly the segment between them.
+- At tolerance 0, a drawn polyline nearly always gets no more vertices than it was drawn with. That holds for at least 95 in 100 of those with 3 to 6 vertices at random in a square of 1,000 cells, open or closed, with or without diagonal steps. They needn't be the very same vertices, if others draw the same cells.
 - The vertices are the same set of cells whichever way the chain goes, and wherever a loop starts. A loop's first cell needn't be one.
 - At tolerance 2, the outline of a cleanly filled rectangle with sides of 20 or more has four vertices, each within 3 cells of a true one in x and in y. With edges that wander by up to half a cell, at least 99 in 100 still have four.
 
@@ -140,6 +141,7 @@ A coordinate has to be on the grid, and the index that's given to `cell(index)` 
 - NOTES.md's rules on which corner is reported: the sharper of two that are near, the outer cell of a step, one at each end of a bar two cells thick, and the limit of 135°.
 - What's promised above for traced outlines. The rectangles are tried at random, and the discs at every radius.
 - That a fit has the same vertices from any start and either way, on scribbles, circles and loops that repeat themselves.
+- That 95 in 100 drawn polylines get no more vertices at tolerance 0 than they had. They're tried at random, and fewer than 1 in 1,000 of a larger sample got more.
 - A rectangle's four vertices. Clean ones are tried at random. So are ragged ones, with edges that wave, jump between the extremes or differ at every cell, and fewer than 1 in 1,000 of those had any other number.
 - How long a fit takes, on the shapes named above, a tight coil and many laps of a tiny square. No bound is known for every possible chain.
 - That a polyline which traces a segment or a circle has the same dashes as that does.

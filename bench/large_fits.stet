@@ -51,6 +51,13 @@ fn main() {
   circle = Chain.closed(Circle(Cell(0, 0), 353_554).cells().list())
   time_fits("a circle", circle, [0, 2, 100_000])
 
+  // This is one straight run, but not the segment between its ends.
+  time_fits("most of a segment", Chain.open(segment.cells[17..]), [0])
+
+  // At tolerance 0, a loop with no sharp corner is searched from the most starts.
+  ring = Chain.closed(Circle(Cell(0, 0), size / 8, :four).cells().list(), :four)
+  time_fits("a circle with no diagonal steps", ring, [0])
+
   round_spiral = stroke(:eight, i => polar(F64(i) / 120.0, F64(i) * tau / 360.0))
   time_fits("a round spiral", round_spiral, [0, 2, 300])
 

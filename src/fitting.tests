@@ -150,6 +150,17 @@ test "a scribble has the same vertices from any start, and either way" (seed: In
   for tolerance in [0, 1, 3] { expect_same_from_any_start(chain, tolerance) }
 }
 
+test "so does a drawn polygon at tolerance 0, though a few cells could do for each vertex" (
+  seed: Int,
+  connectivity: Connectivity,
+) {
+  var rng = random.new(seed)
+  points: List<(Int, Int)> = List.filled_by(3 + rng.below(4), _ => (rng.below(40), rng.below(40)))
+  chain = Chain.closed(polyline(points + [points[0]], connectivity), connectivity)
+  expect_fit(chain, 0)
+  expect_same_from_any_start(chain, 0)
+}
+
 test "so does a circle, where every choice is a tie" {
   connectivity = each(Connectivity.all)
   for radius in [1, 2, 5, 12] {

@@ -3,6 +3,7 @@
 part proofs/vertex_laws
 
 import ./chain { Chain, Way, one_step_fits }
+import ./exact { exact_route }
 import ./grid { Cell }
 
 // Returns, for each cell, whether it's a vertex.
@@ -13,12 +14,36 @@ internal fn choose_vertices(chain: Chain, tolerance: Int) -> List<Bool> {
   claim never panics
   claim terminates
 
-  var cuts = Cuts { chain, tolerance, is_vertex: split_until_it_fits(chain, tolerance) }
+  is_vertex = if tolerance == 0 {
+    cut_exactly(chain)
+  } else {
+    split_until_it_fits(chain, tolerance)
+  }
+
+  var cuts = Cuts { chain, tolerance, is_vertex }
   cuts.drop_spares()
   cuts.settle()
   cuts.drop_spares()
   cuts.merge_pairs()
   cuts.drop_spares()
+  cuts.is_vertex
+}
+
+// With no tolerance, part of a segment seldom fits. So a split that's one cell off a vertex would
+// shatter a whole side, and the vertices are searched for instead.
+fn cut_exactly(chain: Chain) -> List<Bool> {
+  require chain.size() >= 2
+  claim all_fit(chain, result, 0)
+  claim if fits_whole(chain, 0) { is_uncut(chain, result) }
+  claim never panics
+  claim terminates
+
+  proof every_step_fits(chain)
+  var cuts = Cuts { chain, tolerance: 0, is_vertex: List.filled(chain.size(), true) }
+  if not chain.is_closed and cuts.join(0, chain.size() - 1) { return cuts.is_vertex }
+
+  route = exact_route(chain)
+  for k in 1..route.size { _ = cuts.join(route[k - 1], route[k]) }
   cuts.is_vertex
 }
 
@@ -237,6 +262,14 @@ fn Cuts.lengthen(edit self, anchor: Size, way: Way) -> Bool {
   }
 
   has_grown
+}
+
+// Makes one piece of all that's between two vertices, and returns true, if that piece fits.
+fn Cuts.join(edit self, from: Size, to: Size) -> Bool {
+  if not (@chain.has_piece(from, to) and @is_vertex[from] and @is_vertex[to]) { return false }
+  if not @chain.fits(from, to, @tolerance) { return false }
+  @clear_between(from, to)
+  true
 }
 
 fn Cuts.clear_between(edit self, from: Size, to: Size) {

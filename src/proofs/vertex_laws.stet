@@ -66,6 +66,27 @@ internal spec fn is_uncut(chain: Chain, marks: [Bool]) -> Bool {
   not chain.is_closed and every index in 1..marks.size - 1 { not marks[index] }
 }
 
+// With every cell as a vertex, a chain fits exactly.
+proof fn every_step_fits(chain: Chain) {
+  spec marks = List.filled(chain.size(), true)
+
+  require chain.size() >= 2
+
+  claim all_fit(chain, marks, 0)
+
+  prove marks[0] and marks[marks.size - 1]
+  prove every from in 0..marks.size {
+    every to in 0..marks.size {
+      if is_cut(marks, from, to) and (from < to or chain.is_closed) {
+        chain.piece_fits(from, to, 0)
+      }
+    }
+  } by {
+    prove not is_between(from, chain.onward(from, 1), to)
+    one_step_fits(chain, from, to, 0)
+  }
+}
+
 // Whether every piece up to a vertex fits, and there's none after it yet.
 spec fn fit_so_far(chain: Chain, marks: [Bool], tolerance: Int, last: Int) -> Bool {
   0 <= last < marks.size
