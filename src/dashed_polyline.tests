@@ -46,6 +46,39 @@ test "a polyline that traces a segment or a circle has the same dashes" (end: (N
   }
 }
 
+test "so does one that has a circle's cells but fewer vertices" {
+  points = [(2, 0), (1, 2), (-1, 2), (-2, 1), (-2, -1), (-1, -2), (1, -2), (2, -1)]
+  (ring, circle) = (Polyline.closed(cells_at(points)), Circle(Cell(0, 0), 2))
+  expected = cells_at([(2, 0), (2, 1), (-1, 2), (-2, 1), (-1, -2), (0, -2)])
+  expect ring.cells().list() == circle.cells().list()
+  expect ring.dashed_cells(Dashes(2, 2)).list() == expected
+  expect circle.dashed_cells(Dashes(2, 2)).list() == expected
+}
+
+test "a new vertex in a triangle's side moves no dash" {
+  shape = each(
+    Polyline.closed(cells_at([(0, 0), (6, 0), (3, -3)])),
+    Polyline.closed(cells_at([(0, 0), (2, 0), (6, 0), (3, -3)])),
+    Polyline.open(cells_at([(0, 0), (2, 0), (6, 0), (3, -3), (0, 0)])),
+  )
+
+  expect shape.dashed_cells(Dashes(2, 3)).list()
+    == cells_at([(0, 0), (1, 0), (5, 0), (6, 0), (2, -2), (1, -1)])
+}
+
+test "if the same cell is on both sides of the first, the next two decide" {
+  sliver = Polyline.closed(cells_at([(0, 0), (4, 1), (8, -1)]))
+  expect sliver.dashed_cells(Dashes(2, 4)).list()
+    == cells_at([(0, 0), (1, 0), (6, 0), (7, 0), (4, 0), (3, 0)])
+}
+
+test "two ways that are the same for a billion steps aren't followed" {
+  far = 2_000_000_000
+  sliver = Polyline.closed(cells_at([(0, 0), (far, 1), (far, 0)]))
+  expect sliver.dashed_cells_in(Dashes(2, 3), Rect(Cell(0, 0), Cell(6, 0))).list()
+    == cells_at([(0, 0), (1, 0), (5, 0), (6, 0), (6, 0), (5, 0), (1, 0)])
+}
+
 fn sorted(cells: [Cell]) -> List<Cell> { cells.sorted_by(cell => (cell.x, cell.y)) }
 
 fn check(shape: Polyline, dashes: Dashes, window: Rect) {
