@@ -19,6 +19,17 @@ pub proof fn reversing_keeps_the_dashes(polyline: Polyline, dashes: Dashes) {
   }
 }
 
+// It doesn't matter which vertices drew the cells, unless the cells read the same both ways for
+// 1,000 steps, or all the way.
+pub proof fn same_cells_have_the_same_dashes(one: Polyline, other: Polyline, dashes: Dashes) {
+  spec (there, back) = (one.drawn(), backward(one.drawn(), one.is_closed))
+
+  require other.drawn() == there, other.is_closed == one.is_closed
+  require any step in 0..there.size { step <= 1000 and there[step] != back[step] }
+
+  claim other.drawn_dashed(dashes) == one.drawn_dashed(dashes)
+}
+
 proof fn backward_twice(cells: [Cell], is_closed: Bool) {
   claim backward(backward(cells, is_closed), is_closed) == cells
 }
