@@ -1,7 +1,7 @@
 # Notes
 
 ## Open questions
-- **Which end do dashes begin at?** The ticket on dashes doesn't say, nor which way they go round a closed polyline, and its cases come out the same either way. Counting from wherever the drawing starts would move the dashes when a shape is reversed, which rules 1 and 12 forbid. So the shape decides, as the other rules below say. The price is that a line that's dragged past upright changes the end that its dashes begin at.
+- **Should an open polyline and a closed one with the same cells have the same dashes?** An open one can list just the cells of a closed one, by stopping a step short of its start. I read rule 15 as comparing open with open and closed with closed. The open one's pattern begins at its lesser end and the closed one's at its first cell, and changing either would move its dashes when it's reversed.
 
 ## Rules that must always hold
 1. A segment drawn backward has the same cells, in reverse, whether it's solid or dashed.
@@ -18,6 +18,7 @@
 12. Reversing or clipping a polyline never shifts a cell, whether it's solid or dashed.
 13. Dashing never adds or moves a cell. I get some of the solid shape's cells, in its order.
 14. With a gap of 0, I get the solid shape.
+15. Polylines with the same cells in the same order have the same dashes, unless their two ways round never differ, or not in their first 1,000 steps.
 
 ## Other rules
 - Coordinates are 32-bit signed numbers, so that every product can be worked out exactly.
@@ -52,5 +53,6 @@
 - A dash of less than 1 is refused, and so is a negative gap. If both are wrong, the failure names the dash. Neither has an upper limit.
 - On a segment or an open polyline, the pattern begins with a dash at the lesser end: the one with the smaller x, or else the smaller y. The cells still come in the order that they're drawn.
 - Round a circle or a closed polyline, the pattern begins with a dash at the first cell, so the last dash may run into the first. Round a circle, it goes the way that the cells do.
-- On a polyline that ends where it starts, whether it's closed or open, the pattern sets off toward the greater of the vertices on either side of that cell. If they're the same, the next two decide, and so on. A vertex that's repeated in a row counts once.
+- On a polyline that ends where it starts, whether it's closed or open, the pattern sets off toward the greater of the two cells on either side of the first, by x and then y. If they're the same cell, the next two decide, and so on.
+- If those two ways never differ, or not in their first 1,000 steps, the pattern sets off toward the greater of the vertices on either side of the first cell. If they're the same, the next two decide, and so on. A vertex that's repeated in a row counts once.
 - If a polyline passes the same vertices either way, as one that goes out and back does, the pattern follows the drawing. Reversing it changes nothing, so its dashed cells come in the same order too.

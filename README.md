@@ -59,7 +59,8 @@ Coordinates run from -2³¹ to 2³¹ - 1. `Cell(x, y)` panics outside that range
 
 The pattern begins with a dash, carries on through a polyline's joins, and stops where the shape runs out. Each cell counts as one, each time that it's passed. Reversing a shape doesn't move its dashes, because the shape decides where the pattern begins:
 - On a segment or an open polyline, it begins at the end with the smaller x, or else the smaller y. So the first cell that you get may be partway through a dash, or past a gap.
-- On a circle, or a polyline that ends where it starts, it begins at the first cell, and the last dash may run into the first. It sets off the way that a circle is drawn, or toward the greater of the polyline's two neighboring vertices, by x and then y. NOTES.md has the ties.
+- On a circle, or a polyline that ends where it starts, it begins at the first cell, and the last dash may run into the first. It sets off toward the greater of the two cells on either side of the first, by x and then y, which is the way that a circle is drawn. If they're the same cell, the next two decide, and so on.
+- If those two ways never differ, or not in their first 1,000 steps, the vertices decide instead, as NOTES.md describes. Only then can a vertex that changes no solid cell change the dashes.
 
 ## Recognizing
 A *band* with the slope (dx, dy) is the cells for which `0 <= dx * y - dy * x - low < width`. Its width is `max(|dx|, |dy|)` with diagonal steps, and `|dx| + |dy|` without. A chain is *straight* if it takes the fewest possible steps between its ends, and some band holds all of its cells.
@@ -110,6 +111,7 @@ Dashing:
 - A dashed segment, polyline or circle has exactly the cells that the pattern counts off, from the end and in the direction described above.
 - Those are some of the solid shape's cells, in its order, and all of them if the gap is 0.
 - Clipping gives exactly those of the dashed cells that are in the rectangle, in the same order.
+- Two open polylines, or two closed ones, with the same cells in the same order have the same dashes, whatever their vertices. That excepts those whose two ways never differ, or not in their first 1,000 steps.
 - Reversing a segment or a polyline doesn't move its dashes. Their cells come in reverse, except that a closed polyline keeps its first. If the solid polyline reads the same both ways, as when it goes out and back, they may keep their order instead.
 
 Recognizing:
@@ -145,4 +147,4 @@ A coordinate has to be on the grid, and the index that's given to `cell(index)` 
 - A rectangle's four vertices. Clean ones are tried at random. So are ragged ones, with edges that wave, jump between the extremes or differ at every cell, and fewer than 1 in 1,000 of those had any other number.
 - How long a fit takes, on the shapes named above, a tight coil and many laps of a tiny square. No bound is known for every possible chain.
 - That a polyline which traces a segment or a circle has the same dashes as that does.
-- How long dashing takes. On large shapes, whole or clipped, it's one to three times as long as drawing them solid, and less with long gaps.
+- How long dashing takes. On large shapes, whole or clipped, it's one to three times as long as drawing them solid, and less with long gaps. A polyline that comes back along its own cells takes up to about 50 microseconds more, to compare its two ways.

@@ -4,7 +4,7 @@ part of polyline
 
 // All of the dashed cells, for claims to speak of.
 pub spec fn Polyline.drawn_dashed(self, dashes: Dashes) -> List<Cell> {
-  if runs_backward(@route()) {
+  if @runs_backward() {
     backward(dashes.counted_from(0, backward(@drawn(), @is_closed)), @is_closed)
   } else {
     dashes.counted_from(0, @drawn())
@@ -64,16 +64,39 @@ fn Polyline.dashed_cells_through(self, window: Rect?, dashes: Dashes) -> DashedP
   }
 }
 
+// How far the two ways round are compared. They can be the same for billions of steps.
+const max_compared_steps = 1000
+
 // Whether the pattern runs against the order of the cells. Reversing a polyline changes the answer,
 // unless it passes the same vertices either way.
 fn Polyline.is_dashed_backward(self) -> Bool {
-  claim result == runs_backward(@route())
+  claim result == @runs_backward()
 
   if @vertices.is_empty() { return false }
-  var front = 0, back = if @is_closed { @vertices.size } else { @vertices.size - 1 }
-  if @passed(front) != @passed(back) { return @passed(back).precedes(@passed(front)) }
+  proof joined_has_its_ends(@route(), @connectivity)
+  (first, last) = (@vertices[0], @vertices[@vertices.size - 1])
+  if not @is_closed and first != last { return last.precedes(first) }
 
-  // It ends where it starts, so it sets off toward the greater vertex, as a circle does.
+  // It ends where it starts, so it sets off toward the greater cell, as a circle does.
+  spec (there, back) = (@drawn(), backward(@drawn(), @is_closed))
+  steps = if @is_closed { @size() } else { @size() - 1 }
+  for step in 1..min(@size(), max_compared_steps + 1) {
+    invariant parting(there, back, step) == parting(there, back, 1)
+
+    (ahead, behind) = (@cell(step), @cell(steps - step))
+    if ahead != behind { return ahead.precedes(behind) }
+  }
+
+  @leaves_for_the_lesser_vertex()
+}
+
+// Compares the two ways round by their vertices, at the first that differ.
+fn Polyline.leaves_for_the_lesser_vertex(self) -> Bool {
+  require @vertices.size > 0
+  proved require @route().first() == @route().last()
+  claim result == (setting_off(@route()) < 0)
+
+  var front = 0, back = if @is_closed { @vertices.size } else { @vertices.size - 1 }
   while front < back {
     invariant 0 <= front <= back + 1 <= @route().size
       and setting_off(@route()[front..back + 1]) == setting_off(@route())

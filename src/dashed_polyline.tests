@@ -112,6 +112,29 @@ test "and so is every route of up to six vertices among three places" {
   }
 }
 
+// The way out turns toward greater y, but the way back has the greater vertex.
+test "the cells decide for 1,000 steps, and then the vertices do" {
+  (shared, is_closed) = (each(998..=1001), each(true, false))
+  points = [(0, 0), (shared, 0), (shared + 1, 1), (shared + 5, 0), (0, 0)]
+  shape = Polyline.through(cells_at(points), :eight, is_closed)
+  expect shape.is_dashed_backward() == (shared >= 1000)
+  check(shape, Dashes(2, 5), Rect(Cell(990, 0), Cell(1010, 1)))
+}
+
+test "a polyline has the same dashes with every cell as a vertex, unless it retraces itself" (
+  picks: List<(Near, Near)>,
+  connectivity: Connectivity,
+  is_closed: Bool,
+) {
+  vertices = cells_at(picks.first_items(6).map(((x, y)) => (Int(x), Int(y))))
+  shape = Polyline.through(vertices + vertices.first_items(1), connectivity, is_closed)
+  traced = Polyline.through(shape.cells().list(), connectivity, is_closed)
+  if shape.reversed().cells().list() == traced.vertices { return }
+  for dashes in patterns() {
+    expect traced.dashed_cells(dashes).list() == shape.dashed_cells(dashes).list()
+  }
+}
+
 test "a polyline of billions of cells isn't listed to find a few dashes" {
   far = 2_000_000_000
   strip = Polyline.closed(cells_at([(-far, 0), (far, 0), (far, 1), (-far, 1)]))

@@ -79,14 +79,27 @@ pub fn counted_off(cells: [Cell], dashes: Dashes) -> List<Cell> {
 
 // Counts a polyline's cells off from the end, or the way round, that NOTES.md gives.
 pub fn dashed_polyline(shape: Polyline, dashes: Dashes) -> List<Cell> {
-  var route = shape.vertices.map(vertex => (vertex.x, vertex.y))
-  if route.is_empty() { return [] }
-  if shape.is_closed { route.push(route[0]) }
-  route.dedup()
-  (start, end) = (route[0], route[route.size - 1])
-  runs_forward = if start != end { start < end } else { route >= route.reversed() }
-
   cells = shape.cells().list()
+  if cells.is_empty() { return [] }
+
+  var way = cells.map(cell => (cell.x, cell.y))
+  var route = shape.vertices.map(vertex => (vertex.x, vertex.y))
+  if shape.is_closed {
+    way.push(way[0])
+    route.push(route[0])
+  }
+
+  route.dedup()
+  way_back = way.reversed()
+  (there, back) = (way.first_items(1001), way_back.first_items(1001))
+  runs_forward = if there[0] != back[0] {
+    there[0] < back[0]
+  } else if there != back {
+    there > back
+  } else {
+    route >= route.reversed()
+  }
+
   if runs_forward { return counted_off(cells, dashes) }
   if not shape.is_closed { return counted_off(cells.reversed(), dashes).reversed() }
   kept = counted_off([cells[0]] + cells[1..].reversed(), dashes)

@@ -12,6 +12,8 @@ pub proof fn reversing_keeps_the_dashes(polyline: Polyline, dashes: Dashes) {
   if polyline.vertices.size > 0 {
     prove reversed.route() == route.reversed()
     backward_twice(polyline.drawn(), is_closed)
+    joined_has_its_ends(route, polyline.connectivity)
+    parting_reverses(polyline.drawn(), reversed.drawn(), 1)
     if route[0] == route[route.size - 1] {
       setting_off_reverses(route)
       if setting_off(route) == 0 { retraces_itself(route, polyline.connectivity) }
@@ -28,17 +30,48 @@ pub proof fn same_cells_have_the_same_dashes(one: Polyline, other: Polyline, das
   require any step in 0..there.size { step <= 1000 and there[step] != back[step] }
 
   claim other.drawn_dashed(dashes) == one.drawn_dashed(dashes)
+
+  if parting(there, back, 1) == 0 { parting_misses_nothing(there, back, 1) }
 }
 
 proof fn backward_twice(cells: [Cell], is_closed: Bool) {
   claim backward(backward(cells, is_closed), is_closed) == cells
 }
 
-// Whether the pattern runs from a route's end to its start.
-pub spec fn runs_backward(route: [Cell]) -> Bool {
-  if route.size == 0 { return false }
-  (start, end) = (route[0], route[route.size - 1])
-  if start != end { order(start, end) > 0 } else { setting_off(route) < 0 }
+// Whether the pattern runs from a polyline's end to its start.
+pub spec fn Polyline.runs_backward(self) -> Bool {
+  (there, back) = (@drawn(), backward(@drawn(), @is_closed))
+  if there.size == 0 { return false }
+  if there[0] != back[0] { return order(there[0], back[0]) > 0 }
+  by_cells = parting(there, back, 1)
+  if by_cells != 0 { by_cells < 0 } else { setting_off(@route()) < 0 }
+}
+
+// Compares two ways at the first cells that differ, from some step up to the 1,000th.
+pub spec fn parting(there: [Cell], back: [Cell], step: Int) -> Int {
+  decreases 1001 - step
+
+  if not (0 <= step <= 1000 and step < there.size and step < back.size) { return 0 }
+  if there[step] != back[step] {
+    order(there[step], back[step])
+  } else {
+    parting(there, back, step + 1)
+  }
+}
+
+proof fn parting_reverses(there: [Cell], back: [Cell], step: Int) {
+  claim parting(back, there, step) == -parting(there, back, step)
+  decreases 1001 - step
+
+  if step <= 1000 { parting_reverses(there, back, step + 1) }
+}
+
+proof fn parting_misses_nothing(there: [Cell], back: [Cell], step: Int) {
+  require step >= 0, back.size == there.size, parting(there, back, step) == 0
+  claim every later in step..there.size { later > 1000 or there[later] == back[later] }
+  decreases there.size - step
+
+  if step <= 1000 and step < there.size { parting_misses_nothing(there, back, step + 1) }
 }
 
 // Compares how a route sets off from its start and from its end, at the first vertices that differ.
