@@ -18,6 +18,20 @@ test "an L's outline has five corners that turn one way, and one that turns the 
   expect chain.corners().map(corner => corner.turn / pi) == [0.5, 0.5, 0.5, -0.5, 0.5, 0.5]
 }
 
+test "a box's corners are right angles without diagonal steps too" {
+  points = [(0, 0), (20, 0), (20, 6), (0, 6), (0, 0)]
+  chain = Chain.closed(polyline(points, :four), :four)
+  expect corner_cells(chain) == cells_at(points[..4])
+  expect chain.corners().map(corner => corner.turn / pi) == [0.5, 0.5, 0.5, 0.5]
+}
+
+test "so are those of stairs" {
+  points = [(0, 0), (10, 0), (10, 10), (20, 10), (20, 20)]
+  chain = Chain.open(polyline(points, :four), :four)
+  expect corner_cells(chain) == cells_at(points[1..4])
+  expect chain.corners().map(corner => corner.turn / pi) == [0.5, -0.5, 0.5]
+}
+
 test "an open chain's ends aren't corners, but the tip of a spike is" {
   expect Chain.open(polyline([(0, 0), (30, 11)], :eight)).corners().is_empty()
   spike = Chain.open(polyline([(0, 0), (9, 0), (0, 0)], :eight)).corners()
