@@ -3,7 +3,7 @@ import random
 import ./chain { Chain, Corner }
 import ./circle { Circle }
 import ./grid { Cell, Connectivity }
-import ./helpers { Near, cells_at, outline, polyline }
+import ./helpers { Near, cells_at, chain_of, outline, polyline }
 import ./model { narrowest_width }
 import ./traced { Rectangle, distance, polygon_outline, rounded, tilted_outline }
 
@@ -30,6 +30,44 @@ test "so are those of stairs" {
   chain = Chain.open(polyline(points, :four), :four)
   expect corner_cells(chain) == cells_at(points[1..4])
   expect chain.corners().map(corner => corner.turn / pi) == [0.5, -0.5, 0.5]
+}
+
+// Returns the vertices of a stroke whose sides are level or upright, and 6 steps or more. They may
+// cross, or go back over each other. If it's closed, its last vertex is its first.
+fn square_stroke(edit rng: random.Rng, is_closed: Bool) -> List<(Int, Int)> {
+  // Each vertex is on one of a few columns and a few rows.
+  var lines: List<Int> = [0]
+  for i in 0..7 {
+    lines.push(lines[i] + 6 + rng.below([1, 4, 80][rng.below(3)]))
+  }
+
+  var points: List<(Int, Int)> = [(0, lines[4])]
+  for _ in 0..2 + rng.below(12) {
+    (x, y) = points[points.size - 1]
+    points.push(
+      if rng.below(2) == 0 { (lines[rng.below(4)], y) } else { (x, lines[4 + rng.below(4)]) }
+    )
+  }
+
+  if is_closed { points.extend([(0, points[points.size - 1].1), points[0]]) }
+  points
+}
+
+test "any corner between a level side and an upright one is exactly a right angle" (seed: Int) {
+  var rng = random.new(seed)
+  for is_closed in [true, false] {
+    points = square_stroke(edit rng, is_closed)
+    for connectivity in Connectivity.all {
+      chain = chain_of(polyline(points, connectivity), connectivity, is_closed)
+      for corner in chain.corners() {
+        before = chain.cell(corner.index - 1).offset_to(chain.cell(corner.index))
+        after = chain.cell(corner.index).offset_to(chain.cell(corner.index + 1))
+        quarters = before.dx * after.dy - before.dy * after.dx
+        expect before != after
+        if quarters != 0 { expect corner.turn == F64(quarters) * pi / 2.0 }
+      }
+    }
+  }
 }
 
 test "an open chain's ends aren't corners, but the tip of a spike is" {
