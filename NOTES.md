@@ -35,6 +35,7 @@
 - A run's slope is that of its narrowest band, which may not be the slope that it was drawn with.
 - An open chain's ends aren't corners. Of two corners that are within half of a straight run of each other, only the sharper is reported. That run is either corner's side: the longest straight stretch that starts or ends at it. The sharper corner is the one whose turn is further beyond that of a smooth curve with such sides, so it may turn a little less. If they're equally sharp, which is reported can depend on where the chain starts and which way it goes.
 - Where two sides are joined by a single step, that's one corner, at the outer of the step's two cells. So a bar that's two cells thick has one corner at each end, given the 6 cells of length that a corner needs. If such a corner turns by more than 135°, it gives way to any other that's near, even a less sharp one.
+- Where a chain is drawn with just level and upright sides, each of 6 steps or more, a corner between a level side and an upright one turns by exactly a right angle. Without diagonal steps, so does such a corner in any other chain, if both of its sides have 6 steps or more, and neither is still straight with two more.
 - A traced rectangle's corner is within 2 cells of its vertex, or up to 2.08 within about 4° of upright. Two rectangles that are slightly tilted in opposite ways can have the same outline, and no cell that's within 2 of both of their vertices.
 - The end of a thin bar may have no corner. With diagonal steps, an upright or level bar that's three cells thick has none, however long it is, since it has just the same cells as one with round ends. One that's four thick has two at each end, if it's at least 29 cells long. Tilted at random, nearly half of the filled bars that are three thick have none, or about one in eight without diagonal steps.
 - A small filled disc may have corners if its center or radius isn't whole, up to a radius of about 23, or 37 without diagonal steps. Between radius 5 and 10, that's 6% of them, or half without diagonal steps.

@@ -75,6 +75,8 @@ A *band* with the slope (dx, dy) is the cells for which `0 <= dx * y - dy * x - 
 
 A corner needs enough straight cells on each side to tell it from a curve: about 6 for a right angle, and 12 for half of one. So a very small square has no corners. A bar that's three to five cells thick may have none either, however long it is. The gentler a corner is, the further it can be from its vertex: up to about 3 cells for a turn of 20°, and 12 for one of 5°.
 
+Where a chain is drawn with just level and upright sides, each of 6 steps or more, a corner between a level side and an upright one turns by exactly a right angle, with or without diagonal steps.
+
 Corners also work on an outline that's traced from a filled shape, where a vertex may fall between cells. A cleanly filled rectangle with sides of 20 cells or more has exactly four, at any angle and position, wherever the loop starts and whichever way it goes. An open piece of it has the corner too, given 14 cells on each side.
 - Each turn is within 20° of a right angle, and its sign is the way round that the chain goes.
 - Each corner is within 2 cells of its vertex, in x and in y. Within about 4° of upright, that can rarely be up to 2.08, since a slight tilt either way can give the same cells.
@@ -140,6 +142,7 @@ A coordinate has to be on the grid, and the index that's given to `cell(index)` 
 ## What's only tested
 - Tangents are estimates. A circle's are within 8° of the true ones at radius 10, 3° at 100 and 1° at 1000. They're reversed with the chain, don't depend on where a loop starts, and are missing at a lone cell and where the chain turns exactly back, even for only part of the way. At a needle-sharp tip, a tangent points across the tip, and may have the wrong sign.
 - Corners are estimates. Circles up to radius 200 have none, and a drawn regular polygon of radius 40, with 3, 4, 5, 6 or 8 sides, has one within a cell of each vertex.
+- That a corner between level and upright sides is exactly a right angle, on random strokes and loops.
 - NOTES.md's rules on which corner is reported: the sharper of two that are near, the outer cell of a step, one at each end of a bar two cells thick, and the limit of 135°.
 - What's promised above for traced outlines. The rectangles are tried at random, and the discs at every radius.
 - That a fit has the same vertices from any start and either way, on scribbles, circles and loops that repeat themselves.

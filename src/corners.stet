@@ -86,7 +86,7 @@ fn sharp_bends(chain: Chain) -> List<Bend> {
   for index, arms in all {
     if arms.behind == 0 or arms.ahead == 0 { continue }
     bend = bend_at(chain, index, arms, :cell)
-    if bend.excess > 0.0 { bends.push(bend) }
+    if bend.excess > 0.0 { bends.push(squared(chain, bend)) }
 
     // A vertex may lie on the next step, if the arms before and after it both stop short of it.
     next = all[chain.wrapped(index + 1)]
@@ -133,6 +133,31 @@ fn arm_steps(chain: Chain) -> List<Arms> {
   }
 
   all
+}
+
+// A level or upright stretch that's any shorter than this isn't taken for a side.
+const min_square_side = 6
+
+// Without diagonal steps, an arm along a level or upright side is still straight one step round the
+// next corner, and that step tilts it. So a turn between two such sides is measured without it. The
+// excess is left alone, since the allowances for smooth curves are for whole arms.
+fn squared(chain: Chain, bend: Bend) -> Bend {
+  if chain.connectivity != :four or min(bend.behind, bend.ahead) < min_square_side { return bend }
+
+  index = bend.corner.index
+  sides = Arms {
+    behind: max(bend.behind - 1, min_square_side),
+    ahead: max(bend.ahead - 1, min_square_side),
+  }
+
+  (from, cell, to) =
+    (chain.cell(index - sides.behind), chain.cell(index), chain.cell(index + sides.ahead))
+  is_square = (from.y == cell.y and cell.x == to.x) or (from.x == cell.x and cell.y == to.y)
+  if is_square {
+    Bend { ..bend, corner: bend_at(chain, index, sides, :cell).corner }
+  } else {
+    bend
+  }
 }
 
 // Returns the bend between an arm that ends at an index and one that starts at the next. The step

@@ -70,6 +70,11 @@ test "any corner between a level side and an upright one is exactly a right angl
   }
 }
 
+// The first side is level for its last 10 steps, and the second is upright for its first 10.
+test "sides that are only nearly level and upright aren't taken for a right angle" {
+  expect_exactly([(-100, -5), (0, 0), (5, 100)], :four, [(0, 0, 84.3)])
+}
+
 test "an open chain's ends aren't corners, but the tip of a spike is" {
   expect Chain.open(polyline([(0, 0), (30, 11)], :eight)).corners().is_empty()
   spike = Chain.open(polyline([(0, 0), (9, 0), (0, 0)], :eight)).corners()
