@@ -34,11 +34,12 @@
 - A needle-sharp tip that doesn't turn exactly back has a tangent, across the tip. Where the two sides all but coincide, it can point the opposite way, as in a stroke from (1, 8) to (0, 0) to (4, 23).
 - A run's slope is that of its narrowest band, which may not be the slope that it was drawn with.
 - An open chain's ends aren't corners. Of two corners that are within half of a straight run of each other, only the sharper is reported. That run is either corner's side: the longest straight stretch that starts or ends at it. The sharper corner is the one whose turn is further beyond that of a smooth curve with such sides, so it may turn a little less. If they're equally sharp, which is reported can depend on where the chain starts and which way it goes.
-- Where two sides are joined by a single step, that's one corner, at the outer of the step's two cells. So a bar that's two cells thick has one corner at each end, given the 6 cells of length that a corner needs. If such a corner turns by more than 135°, it gives way to any other that's near, even a less sharp one.
+- Where two sides are joined by a single step, that's one corner, at the outer of the step's two cells. The end of a level or upright bar that's two cells thick is such a step. If such a corner turns by more than 135°, it gives way to any other that's near, even a less sharp one.
 - Where a chain is drawn with just level and upright sides, each of 6 steps or more, a corner between a level side and an upright one turns by exactly a right angle. Without diagonal steps, so does such a corner in any other chain, if both of its sides have 6 steps or more, and neither is still straight with two more.
 - A traced rectangle's corner is within 2 cells of its vertex, or up to 2.08 within about 4° of upright. Two rectangles that are slightly tilted in opposite ways can have the same outline, and no cell that's within 2 of both of their vertices.
-- The end of a thin bar may have no corner. With diagonal steps, an upright or level bar that's three cells thick has none, however long it is, since it has just the same cells as one with round ends. One that's four thick has two at each end, if it's at least 29 cells long. Tilted at random, nearly half of the filled bars that are three thick have none, or about one in eight without diagonal steps.
-- A small filled disc may have corners if its center or radius isn't whole, up to a radius of about 23, or 37 without diagonal steps. Between radius 5 and 10, that's 6% of them, or half without diagonal steps.
+- A cleanly filled bar that's at least 10 cells thick and 20 long has two corners at each end, at any angle. One that's exactly level or upright has one at each end if it's two thick and at least 6 long, and two at each end if it's four thick and at least 29 long.
+- Any other bar may lose some of its corners, or all of them. Tilted ones that are two to seven cells thick can have none, and so can short ones that are up to ten thick. With diagonal steps, a level or upright bar that's three thick has none, however long it is, since it has just the same cells as one with round ends.
+- Only the circles and discs of rule 9 are promised no corners. Any other smooth shape may have some, and no size is known to be safe. That includes ellipses, and discs whose center or radius isn't whole.
 - Angles are measured from the x axis toward the y axis.
 - A polyline's cells are those of each side's segment, in order, with the cell at each join given once. A closed one has a last side back to its first vertex, and doesn't give that cell again.
 - A polyline may cross itself or turn back, and a clipped one gives a cell each time that it passes it. It keeps its vertices as they were given, though a side from a vertex to itself adds no cell.

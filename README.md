@@ -73,16 +73,23 @@ A *band* with the slope (dx, dy) is the cells for which `0 <= dx * y - dy * x - 
 | `tangents()` | A unit vector for each cell, blended from the runs through it, or none where the chain has no direction. |
 | `corners()` | The cells where the chain turns more sharply than a smooth curve could, each with its `index` and `turn` in radians. |
 
-A corner needs enough straight cells on each side to tell it from a curve: about 6 for a right angle, and 12 for half of one. So a very small square has no corners. A bar that's three to five cells thick may have none either, however long it is. The gentler a corner is, the further it can be from its vertex: up to about 3 cells for a turn of 20°, and 12 for one of 5°.
+A corner needs enough straight cells on each side to tell it from a curve: about 6 for a right angle, and 12 for half of one. So a very small square has no corners, and a thin bar may have none, however long it is. The gentler a corner is, the further it can be from its vertex: up to about 3 cells for a turn of 20°, and 12 for one of 5°.
 
 Where a chain is drawn with just level and upright sides, each of 6 steps or more, a corner between a level side and an upright one turns by exactly a right angle, with or without diagonal steps.
 
 Corners also work on an outline that's traced from a filled shape, where a vertex may fall between cells. A cleanly filled rectangle with sides of 20 cells or more has exactly four, at any angle and position, wherever the loop starts and whichever way it goes. An open piece of it has the corner too, given 14 cells on each side.
 - Each turn is within 20° of a right angle, and its sign is the way round that the chain goes.
 - Each corner is within 2 cells of its vertex, in x and in y. Within about 4° of upright, that can rarely be up to 2.08, since a slight tilt either way can give the same cells.
-- The outline of a filled disc x² + y² ≤ r² has no corners, for each whole radius up to 200.
 
-That's all that is promised for traced outlines. A smaller shape may lose corners, and a ragged edge may lose or gain some. A disc whose center or radius isn't whole may have a few, up to a radius of about 40.
+These bars can be relied on too:
+- A cleanly filled one that's at least 10 cells thick and 20 long has two corners at each end, at any angle and position.
+- One that's exactly level or upright has a corner at each end if it's two cells thick and at least 6 long, and two at each end if it's four thick and at least 29 long.
+
+Any other bar may lose some of its corners, or all of them. Tilted ones that are two to seven cells thick can have none, as the outlines of |4x + 3y| ≤ 96, |4y − 3x| ≤ 5 and of |4x + 3y| ≤ 90, |4y − 3x| ≤ 15 do with diagonal steps. So can short ones that are up to ten thick.
+
+The only smooth shapes that are promised no corners are a drawn circle and the outline of the filled disc x² + y² ≤ r², for each whole radius up to 200. Any other may have some, and no size is known to be safe. That includes ellipses, and discs whose center or radius isn't whole: the outline of (10x − 3)² + (10y − 2)² ≤ 522², of radius 52.2, has one at (−14, −50).
+
+That's all that is promised for traced outlines. A smaller shape may lose corners, and a ragged edge may lose or gain some.
 
 The last three calls take time in proportion to the total length of the runs. On a circle of two million cells, each takes about a tenth of a second.
 
@@ -143,8 +150,8 @@ A coordinate has to be on the grid, and the index that's given to `cell(index)` 
 - Tangents are estimates. A circle's are within 8° of the true ones at radius 10, 3° at 100 and 1° at 1000. They're reversed with the chain, don't depend on where a loop starts, and are missing at a lone cell and where the chain turns exactly back, even for only part of the way. At a needle-sharp tip, a tangent points across the tip, and may have the wrong sign.
 - Corners are estimates. Circles up to radius 200 have none, and a drawn regular polygon of radius 40, with 3, 4, 5, 6 or 8 sides, has one within a cell of each vertex.
 - That a corner between level and upright sides is exactly a right angle, on random strokes and loops.
-- NOTES.md's rules on which corner is reported: the sharper of two that are near, the outer cell of a step, one at each end of a bar two cells thick, and the limit of 135°.
-- What's promised above for traced outlines. The rectangles are tried at random, and the discs at every radius.
+- NOTES.md's rules on which corner is reported: the sharper of two that are near, the outer cell of a step, one at each end of a level or upright bar two cells thick, and the limit of 135°.
+- What's promised above for traced outlines. The rectangles and tilted bars are tried at random, and the discs at every radius.
 - That a fit has the same vertices from any start and either way, on scribbles, circles and loops that repeat themselves.
 - That 95 in 100 drawn polylines get no more vertices at tolerance 0 than they had. They're tried at random, and fewer than 1 in 1,000 of a larger sample got more.
 - A rectangle's four vertices. Clean ones are tried at random. So are ragged ones, with edges that wave, jump between the extremes or differ at every cell, and fewer than 1 in 1,000 of those had any other number.

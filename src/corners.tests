@@ -218,6 +218,40 @@ test "a filled disc's outline has no corners" {
 // The disc of radius 1 is too small to trace.
 expect Chain.closed(cells_at([(1, 0), (0, 1), (-1, 0), (0, -1)])).corners().is_empty()
 
+// These smooth shapes are past what's promised.
+test "a disc whose center and radius aren't whole can have a corner, and so can an ellipse" {
+  connectivity = each(Connectivity.all)
+  disc = outline(connectivity, (x, y) => (10 * x - 3).pow(2) + (10 * y - 2).pow(2) <= 522 * 522)
+  expect corner_cells(Chain.closed(disc, connectivity)) == [Cell(-14, -50)]
+
+  ellipse = outline(connectivity, (x, y) => x * x + 36 * y * y <= 60 * 60)
+  expect corner_cells(Chain.closed(ellipse, connectivity)) == [Cell(60, 0), Cell(-60, 0)]
+}
+
+test "a filled bar that's at least 10 thick and 20 long has two corners at each end" (seed: Int) {
+  var rng = random.new(seed)
+  for connectivity in Connectivity.all {
+    for (longest, thickest) in [(20.0, 10.0), (30.0, 12.0), (200.0, 20.0)] {
+      bar = Rectangle {
+        center: (rng.float(), rng.float()),
+        angle: rng.float() * tau,
+        width: 20.0 + rng.float() * (longest - 20.0),
+        height: 10.0 + rng.float() * (thickest - 10.0),
+      }
+
+      found =
+        corner_cells(Chain.closed(polygon_outline(bar.vertices(), connectivity), connectivity))
+      expect found.size == 4
+      for vertex in bar.vertices() { expect found.any(cell => distance(cell, vertex) <= 3.0) }
+    }
+  }
+}
+
+test "a tilted bar that's two or six cells thick can have no corners" {
+  (along, across) = each((96, 5), (90, 15))
+  expect Chain.closed(tilted_outline(4, 3, along, across)).corners().is_empty()
+}
+
 // How far a corner may be from its vertex. That's 2 cells, and a hair more if the tilt is too
 // slight to show in 14 cells of a side, since then the cells can't tell which way the tip leans.
 fn reach_of(rectangle: Rectangle) -> F64 {
