@@ -1,7 +1,7 @@
 // Searches for the fewest segments that draw a chain exactly. It only proposes their ends, so a
 // slip here could cost vertices, but couldn't shift a cell.
 
-import ./chain { Chain, straight_is_under_a_lap }
+import ./chain { Chain }
 import ./grid { Cell, Connectivity }
 
 // How many ways of drawing the chain are followed at once. Few segments go on past a true vertex
@@ -38,14 +38,8 @@ fn narrowest_overlap(chain: Chain) -> (Size, Int) {
   claim never panics
 
   runs = chain.runs()
-  prove every run in runs { 0 <= run.first <= run.last < 2 * chain.size() } by {
-    straight_is_under_a_lap(chain, run.first, run.last)
-  }
-
   var first = 0, last: Int = chain.size()
   for k, run in runs {
-    invariant 0 <= first < chain.size() and -chain.size() <= last < 2 * chain.size()
-
     end = if k > 0 { runs[k - 1].last } else { runs[runs.size - 1].last - chain.size() }
     if end - run.first < last - first { (first, last) = (run.first, end) }
   }

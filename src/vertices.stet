@@ -199,6 +199,7 @@ fn Cuts.sweep(edit self, way: Way) -> Bool {
 
   var has_dropped = false
   for i in 0..@chain.size() {
+    // Until one is dropped, each vertex that's been passed needs the next.
     invariant has_dropped
       or way != :forward
       or every from in 0..i { next_is_needed(@chain, @is_vertex, @tolerance, from) }
@@ -321,8 +322,6 @@ fn Cuts.merge_pairs(edit self) {
 
   var resume = 0
   for first in 0..@chain.size() {
-    invariant all_fit(@chain, @is_vertex, @tolerance)
-
     if first < resume or not @is_join(first) { continue }
     (from, second) = (@next(first, :backward), @next(first, :forward))
     if second == from or not @is_join(second) { continue }

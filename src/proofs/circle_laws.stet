@@ -235,6 +235,8 @@ proof fn quadrants_carry_on(circle: Circle, dashes: Dashes) {
 
   // The pattern carries on across each axis in turn.
   pattern_carries_on(dashes, 0, circle.arc(0), circle.arc(1))
+
+  // This is the axis that's halfway round.
   pattern_carries_on(dashes, 0, circle.arc(0) + circle.arc(1), circle.arc(2))
   pattern_carries_on(dashes, 0, circle.arc(0) + circle.arc(1) + circle.arc(2), circle.arc(3))
 }

@@ -37,7 +37,7 @@ proof fn grows_into_a_run(chain: Chain, runs: [Run], first: Int, last: Int) {
   }
 }
 
-internal proof fn straight_is_under_a_lap(chain: Chain, first: Int, last: Int) {
+proof fn straight_is_under_a_lap(chain: Chain, first: Int, last: Int) {
   require chain.is_straight_from(first, last)
   claim last - first < chain.size()
 

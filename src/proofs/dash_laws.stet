@@ -69,7 +69,6 @@ internal proof fn gap_draws_nothing(
   if gap == 0 {
     pattern_repeats(dashes, position, dashes.dash - dash, cells)
   } else if cells.size > 0 {
-    phase_moves_on(dashes, position, 1)
     gap_draws_nothing(dashes, position + 1, gap - 1, dash, cells[1..])
   }
 }

@@ -105,8 +105,13 @@ proof fn is_the_next_run(chain: Chain, runs: [Run], run: Run, next: Int) {
       if chain.is_longest(first, last) { first == run.first and last == run.last }
     }
   } by {
+    // If it began earlier, the run could be extended backward.
     inside_is_straight(chain, first, run.first - 1, next, last)
+
+    // If it began later, it could be extended backward itself.
     inside_is_straight(chain, run.first, first - 1, last, run.last)
+
+    // If it ended sooner, it could be extended forward.
     inside_is_straight(chain, run.first, first, last + 1, run.last)
   }
 }

@@ -74,7 +74,6 @@ proof fn every_step_fits(chain: Chain) {
 
   claim all_fit(chain, marks, 0)
 
-  prove marks[0] and marks[marks.size - 1]
   prove every from in 0..marks.size {
     every to in 0..marks.size {
       if is_cut(marks, from, to) and (from < to or chain.is_closed) {
@@ -159,12 +158,6 @@ proof fn joining_keeps_the_fit(
   require all_fit(chain, before, tolerance), chain.has_piece(from, to), before[from], before[to]
   require is_recut(before, after, from, none, to), chain.piece_fits(from, to, tolerance)
   claim all_fit(chain, after, tolerance)
-
-  prove every a in 0..after.size {
-    every b in 0..after.size {
-      if is_cut(after, a, b) { is_cut(before, a, b) or (a == from and b == to) }
-    }
-  }
 }
 
 proof fn recutting_keeps_the_fit(
