@@ -1,8 +1,5 @@
 # Notes
 
-## Open questions
-- **Should an open polyline and a closed one with the same cells have the same dashes?** An open one can list just the cells of a closed one, by stopping a step short of its start. I read rule 15 as comparing open with open and closed with closed. The open one's pattern begins at its lesser end and the closed one's at its first cell, and changing either would move its dashes when it's reversed.
-
 ## Rules that must always hold
 1. A segment drawn backward has the same cells, in reverse, whether it's solid or dashed.
 2. Clipping never shifts a cell. I get just the cells of the whole shape that are in my rectangle, in the same order.
@@ -18,7 +15,7 @@
 12. Reversing or clipping a polyline never shifts a cell, whether it's solid or dashed.
 13. Dashing never adds or moves a cell. I get some of the solid shape's cells, in its order.
 14. With a gap of 0, I get the solid shape.
-15. Polylines with the same cells in the same order have the same dashes, unless their two ways round never differ, or not in their first 1,000 steps.
+15. Two open polylines, or two closed ones, with the same cells in the same order have the same dashes, unless their two ways round never differ, or not in their first 1,000 steps. An open one and a closed one needn't.
 
 ## Other rules
 - Coordinates are 32-bit signed numbers, so that every product can be worked out exactly.
