@@ -39,6 +39,8 @@ test "failures say what's wrong" {
   expect "{NotANeighbor { index: 3 }}"
     == "cell 3 of the chain isn't a neighbor of the cell before it"
   expect "{CircleError.negative_radius}" == "the circle's radius is negative"
+  expect "{CircleError.off_the_grid}"
+    == "the circle has cells whose coordinates don't fit in 32 bits"
   expect "{DashesError.dash_too_short}" == "the dash is shorter than one cell"
   expect "{DashesError.negative_gap}" == "the gap between dashes is negative"
   expect "{NegativeTolerance { tolerance: -1 }}" == "the tolerance -1 is negative"

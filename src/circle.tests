@@ -13,6 +13,11 @@ test "a circle without diagonal steps" {
     == cells_at([(1, 0), (1, 1), (0, 1), (-1, 1), (-1, 0), (-1, -1), (0, -1), (1, -1)])
 }
 
+test "the circle of radius 4 has a square step on the diagonal" {
+  cells = Circle(origin, 4).cells().list()
+  expect cells.size == 24 and cells[..5] == cells_at([(4, 0), (4, 1), (3, 2), (3, 3), (2, 3)])
+}
+
 test "a circle of radius 0 is its center" {
   circle = Circle(highest, 0, each(Connectivity.all))
   expect circle.cells().list() == [highest] and circle.size() == 1 and circle.cell(0) == highest
@@ -22,6 +27,7 @@ test "a circle has to fit on the grid" {
   expect Circle(origin, -1) fails :negative_radius
   expect Circle(origin, max_coordinate + 1) fails :off_the_grid
   expect Circle(origin, Int.max_value()) fails :off_the_grid
+  expect Circle(Cell(2_147_483_647, 0), 1) fails :off_the_grid
   expect Circle(Cell(0, highest.y - 2), 3) fails :off_the_grid
   expect Circle(Cell(lowest.x + 2, 0), 3) fails :off_the_grid
   expect Circle(Cell(lowest.x + 3, highest.y - 3), 3).cells().has(Cell(lowest.x, highest.y - 3))
@@ -104,6 +110,11 @@ test "the seams close for each radius up to 3000, and for the largest" {
     check_seams(Circle(origin, n, connectivity))
     check_seams(Circle(origin, max_coordinate - n, connectivity))
   }
+}
+
+test "a clipped circle jumps from one arc to another" {
+  expect Circle(origin, 4).cells_in(Rect(Cell(-4, -1), Cell(4, 1))).list()
+    == cells_at([(4, 0), (4, 1), (-4, 1), (-4, 0), (-4, -1), (4, -1)])
 }
 
 test "clipping keeps just the cells that are inside, for every small rectangle" {

@@ -94,6 +94,17 @@ test "a square needs sides of six steps" {
   }
 }
 
+test "a stair of 6 steps has corners only with diagonal steps, and one of 7 has them either way" {
+  short = [(0, 0), (6, 0), (6, 6), (12, 6)]
+  expect corner_cells(Chain.open(polyline(short, :eight))) == [Cell(6, 0), Cell(6, 6)]
+  expect Chain.open(polyline(short, :four), :four).corners().is_empty()
+
+  connectivity = each(Connectivity.all)
+  long = Chain.open(polyline([(0, 0), (7, 0), (7, 7), (14, 7)], connectivity), connectivity)
+  expect corner_cells(long) == [Cell(7, 0), Cell(7, 7)]
+  expect long.corners().map(corner => corner.turn / pi) == [0.5, -0.5]
+}
+
 test "half of a right angle is a corner with sides of 12 steps, and not with 8" {
   connectivity = each(Connectivity.all)
   (side, count) = each((8, 0), (12, 1))
@@ -114,6 +125,12 @@ test "with diagonal steps, a bar that's four cells thick needs to be 29 long for
     expect corner_cells(Chain.closed(polyline(points, :eight)))
       == cells_at(points[..if length >= 29 { 4 } else { 0 }])
   }
+}
+
+test "a level bar that's three cells thick has a corner at each end only without diagonal steps" {
+  points = [(0, 0), (200, 0), (200, 2), (0, 2), (0, 0)]
+  expect Chain.closed(polyline(points, :eight)).corners().is_empty()
+  expect corner_cells(Chain.closed(polyline(points, :four), :four)) == [Cell(200, 1), Cell(0, 1)]
 }
 
 test "a circle has no corners" {

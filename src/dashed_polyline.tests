@@ -29,6 +29,16 @@ test "a closed polyline's last dash may run into its first, and reversing it mov
     == cells_at([(0, 0), (0, 1), (0, 2), (4, 2), (4, 1), (1, 0)])
 }
 
+test "an open polyline and a closed one can have the same cells, but other dashes" {
+  vertices = cells_at([(4, 2), (0, 2), (0, 0), (4, 0)])
+  (closed, open) = (Polyline.closed(vertices), Polyline.open(vertices + [Cell(4, 1)]))
+  expect closed.size() == 12 and closed.cells().list() == open.cells().list()
+  expect closed.dashed_cells(Dashes(2, 3)).list()
+    == cells_at([(4, 2), (3, 2), (2, 2), (0, 0), (1, 0), (4, 1)])
+  expect open.dashed_cells(Dashes(2, 3)).list()
+    == cells_at([(4, 2), (3, 2), (0, 1), (0, 0), (4, 0), (4, 1)])
+}
+
 test "a cell that's passed twice counts each time" {
   out_and_back = Polyline.open(cells_at([(0, 0), (3, 0), (0, 0)]))
   expected = cells_at([(0, 0), (1, 0), (3, 0), (2, 0), (0, 0)])

@@ -45,6 +45,13 @@ test "a drawn segment has just its ends, even at tolerance 0" {
   expect Chain.open(cells, connectivity).fit(0).indexes == [0, cells.size - 1]
 }
 
+test "a straight run from inside a segment needs more than its ends at tolerance 0" {
+  chain = Chain.open(Segment(Cell(0, 0), Cell(10_007, 6181)).cells().list()[17..=1016])
+  expect chain.runs().map(run => (run.size(), run.slope().dx, run.slope().dy)) == [(1000, 34, 21)]
+  expect chain.fit(0).indexes == [0, 1, 17, 990, 994, 999]
+  expect chain.fit(1).indexes == [0, 999]
+}
+
 test "a drawn triangle has three vertices at tolerance 0" {
   connectivity = each(Connectivity.all)
   cells = polyline([(136, 905), (252, 228), (246, 134), (136, 905)], connectivity)

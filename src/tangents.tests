@@ -98,6 +98,14 @@ test "but one step is a direction, and so is a turn that's not quite all the way
   expect error(spike.tangents()[100], 0, 1) < 1.0
 }
 
+// The stroke crosses its tip toward greater x.
+test "the tangent at a needle-sharp tip points across it, and may have the wrong sign" {
+  needle = Chain.open(polyline([(1, 8), (0, 0), (4, 23)], :eight))
+  tangent = needle.tangents()[8] else panic("there's no tangent")
+  expect needle.cell(8) == Cell(0, 0)
+  expect tangent.dx.to_fixed(2) == "-0.98" and tangent.dy.to_fixed(2) == "0.18"
+}
+
 test "a loop has the same tangents wherever it starts" (
   points: [(Near, Near); 5],
   connectivity: Connectivity,
