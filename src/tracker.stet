@@ -15,12 +15,16 @@ pub type Tracker {
   pub readonly first: Cell,
   pub readonly last: Cell,
   pub readonly size: Size,
-  fit: Fit,
+  envelope: Envelope,
   pub readonly cells: ProofOnly<List<Cell>>,
 }
   claim @size == @cells.size and @size >= 1 and @first == @cells[0] and @last == @cells[@size - 1]
   claim is_direct(@cells, @band().connectivity) and is_narrowest(@band(), @cells)
-  claim if @size == 1 { @band().slope == Offset { dx: 1, dy: 0 } } else { is_snug(@fit, @cells) }
+  claim if @size == 1 {
+    @band().slope == Offset { dx: 1, dy: 0 }
+  } else {
+    is_snug(@envelope, @cells)
+  }
 
 // One cell has no direction, so until there's a second, the slope is (1, 0).
 pub fn Tracker.new(first: Cell, connectivity: Connectivity = :eight) -> Tracker {
@@ -28,13 +32,13 @@ pub fn Tracker.new(first: Cell, connectivity: Connectivity = :eight) -> Tracker 
   claim never panics
 
   edge = Edge { first, last: first }
-  fit = Fit(edge, edge, Offset { dx: 1, dy: 0 }, connectivity)
-  Tracker { first, last: first, size: 1, fit, cells: proof_only([first]) }
+  envelope = Envelope(edge, edge, Offset { dx: 1, dy: 0 }, connectivity)
+  Tracker { first, last: first, size: 1, envelope, cells: proof_only([first]) }
 }
 
 // Returns the narrowest band that holds the cells. Its slope is in lowest terms, and points the way
 // that the chain goes.
-pub fn Tracker.band(self) -> Band { @fit.band }
+pub fn Tracker.band(self) -> Band { @envelope.band }
 
 // Adds a cell, in constant time, if the chain is still straight with it. Otherwise it returns false
 // and changes nothing.
@@ -51,15 +55,15 @@ pub fn Tracker.push(edit self, cell: Cell) -> Bool {
 
   if @size == 1 {
     edge = Edge { first: @first, last: cell }
-    @fit = Fit(edge, edge, @first.offset_to(cell), connectivity)
-  } else if not @fit.add(cell, @cells) {
+    @envelope = Envelope(edge, edge, @first.offset_to(cell), connectivity)
+  } else if not @envelope.add(cell, @cells) {
     return false
   }
 
   @last = cell
   @size += 1
   @cells = proof_only(longer)
-  proof band_shows_straight(@fit.band, longer)
+  proof band_shows_straight(@envelope.band, longer)
   true
 }
 
@@ -70,18 +74,18 @@ fn Tracker.is_onward(self, cell: Cell) -> Bool {
 }
 
 // A band, and where the chain touches it.
-type Fit { band: Band, low: Edge, high: Edge }
+type Envelope { band: Band, low: Edge, high: Edge }
 
 // The first and last of the chain's cells that lie on one edge of the band.
 type Edge { first: Cell, last: Cell }
 
-fn Fit.new(low: Edge, high: Edge, slope: Offset, connectivity: Connectivity) -> Fit {
-  Fit { band: band_from(low.first, slope, connectivity), low, high }
+fn Envelope.new(low: Edge, high: Edge, slope: Offset, connectivity: Connectivity) -> Envelope {
+  Envelope { band: band_from(low.first, slope, connectivity), low, high }
 }
 
 // If the cell is just outside an edge, the band tilts about that edge's first cell to take it in.
 // No band holds a cell that's any further out.
-fn Fit.add(edit self, cell: Cell, cells: ProofOnly<List<Cell>>) -> Bool {
+fn Envelope.add(edit self, cell: Cell, cells: ProofOnly<List<Cell>>) -> Bool {
   spec connectivity = old @band.connectivity
   spec longer = cells + [cell]
   proved require is_snug(self, cells),
@@ -99,12 +103,20 @@ fn Fit.add(edit self, cell: Cell, cells: ProofOnly<List<Cell>>) -> Bool {
   }
 
   if depth == -1 {
-    self =
-      Fit(@low.ending_at(cell), @high.only_last(), @low.first.offset_to(cell), @band.connectivity)
+    self = Envelope(
+      @low.ending_at(cell),
+      @high.only_last(),
+      @low.first.offset_to(cell),
+      @band.connectivity,
+    )
     proof tilting_is_snug(old self, self, cells, cell, :low)
   } else if depth == width {
-    self =
-      Fit(@low.only_last(), @high.ending_at(cell), @high.first.offset_to(cell), @band.connectivity)
+    self = Envelope(
+      @low.only_last(),
+      @high.ending_at(cell),
+      @high.first.offset_to(cell),
+      @band.connectivity,
+    )
     proof tilting_is_snug(old self, self, cells, cell, :high)
   } else {
     if depth == 0 { @low.last = cell }

@@ -38,8 +38,8 @@ fn explore(tracker: Tracker, cells: [Cell], steps: [Cell], limit: Size) {
       if longer.size < limit { explore(next, longer, steps, limit) }
     } else {
       expect narrowest_width(longer, connectivity) is none
-      expect (next.first, next.last, next.size, next.fit)
-        == (tracker.first, tracker.last, tracker.size, tracker.fit)
+      expect (next.first, next.last, next.size, next.envelope)
+        == (tracker.first, tracker.last, tracker.size, tracker.envelope)
     }
   }
 }

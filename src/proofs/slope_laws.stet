@@ -7,7 +7,7 @@ pub proof fn slope_is_the_heading(tracker: Tracker) {
 
   (band, cells) = (tracker.band(), tracker.cells)
   if tracker.size > 1 {
-    snug_is_in_lowest_terms(tracker.fit, cells)
+    snug_is_in_lowest_terms(tracker.envelope, cells)
     prove every j in 0..cells.size {
       every i in 0..j { dot(vector(band.slope), between(cells[i], cells[j])) > 0 }
     } by {
@@ -18,14 +18,14 @@ pub proof fn slope_is_the_heading(tracker: Tracker) {
 
 // A factor of both dx and dy divides the width. It also divides the gap between the two edges'
 // contacts, which is one less.
-proof fn snug_is_in_lowest_terms(fit: Fit, cells: [Cell]) {
-  require is_snug(fit, cells)
-  claim fit.band.slope.dx.gcd(fit.band.slope.dy) == 1
+proof fn snug_is_in_lowest_terms(envelope: Envelope, cells: [Cell]) {
+  require is_snug(envelope, cells)
+  claim envelope.band.slope.dx.gcd(envelope.band.slope.dy) == 1
 
-  (slope, connectivity) = (vector(fit.band.slope), fit.band.connectivity)
-  factor = fit.band.slope.dx.gcd(fit.band.slope.dy)
+  (slope, connectivity) = (vector(envelope.band.slope), envelope.band.connectivity)
+  factor = envelope.band.slope.dx.gcd(envelope.band.slope.dy)
   reduced = Vector { x: slope.x / factor, y: slope.y / factor }
-  across = between(fit.low.first, fit.high.first)
+  across = between(envelope.low.first, envelope.high.first)
   prove cross(slope, across) == norm(slope, connectivity) - 1
   only_one_divides_both(factor, reduced, across, connectivity)
 }

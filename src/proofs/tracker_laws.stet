@@ -8,7 +8,7 @@ spec fn opposite(side: Side) -> Side {
   if side == :low { :high } else { :low }
 }
 
-spec fn Fit.edge(self, side: Side) -> Edge {
+spec fn Envelope.edge(self, side: Side) -> Edge {
   if side == :low { @low } else { @high }
 }
 
@@ -35,14 +35,14 @@ spec fn is_contact(band: Band, side: Side, cells: [Cell], cell: Cell) -> Bool {
 }
 
 // An edge is touched within a period of each end, and first touched before the other's last time.
-spec fn is_touched(fit: Fit, side: Side, cells: [Cell]) -> Bool {
-  (band, edge) = (fit.band, fit.edge(side))
+spec fn is_touched(envelope: Envelope, side: Side, cells: [Cell]) -> Bool {
+  (band, edge) = (envelope.band, envelope.edge(side))
   first = position(cells, edge.first, band.connectivity)
   is_contact(band, side, cells, edge.first)
     and is_contact(band, side, cells, edge.last)
     and first < band.width()
     and cells.size - position(cells, edge.last, band.connectivity) <= band.width()
-    and first < position(cells, fit.edge(opposite(side)).last, band.connectivity)
+    and first < position(cells, envelope.edge(opposite(side)).last, band.connectivity)
 }
 
 // Whether the slope could be the start of a shortest path between the chain's ends.
@@ -53,8 +53,10 @@ spec fn points_along(band: Band, cells: [Cell]) -> Bool {
   band.width() + norm(rest, band.connectivity) == cells.size - 1
 }
 
-spec fn is_snug(fit: Fit, cells: [Cell]) -> Bool {
-  is_touched(fit, :low, cells) and is_touched(fit, :high, cells) and points_along(fit.band, cells)
+spec fn is_snug(envelope: Envelope, cells: [Cell]) -> Bool {
+  is_touched(envelope, :low, cells)
+    and is_touched(envelope, :high, cells)
+    and points_along(envelope.band, cells)
 }
 
 proof fn onward_is_direct(cells: [Cell], cell: Cell, connectivity: Connectivity) {
@@ -103,78 +105,88 @@ proof fn tilt_equation(band: Band, side: Side, cells: [Cell], pivot: Int, i: Int
     == (end - pivot) * cross(slope, arm) - (i - pivot) * cross(slope, chord)
 }
 
-// What's known when a cell is offered to a fit.
-spec fn is_offered(fit: Fit, cells: [Cell], cell: Cell) -> Bool {
-  is_snug(fit, cells)
-    and is_narrowest(fit.band, cells)
-    and is_direct(cells + [cell], fit.band.connectivity)
+// What's known when a cell is offered to an envelope.
+spec fn is_offered(envelope: Envelope, cells: [Cell], cell: Cell) -> Bool {
+  is_snug(envelope, cells)
+    and is_narrowest(envelope.band, cells)
+    and is_direct(cells + [cell], envelope.band.connectivity)
 }
 
-proof fn staying_is_snug(fit: Fit, next: Fit, cells: [Cell], cell: Cell) {
-  require is_offered(fit, cells, cell), fit.band.holds(cell), next.band == fit.band
+proof fn staying_is_snug(envelope: Envelope, next: Envelope, cells: [Cell], cell: Cell) {
+  require is_offered(envelope, cells, cell), envelope.band.holds(cell), next.band == envelope.band
   require next.low
-    == if inset(fit.band, :low, cell) == 0 { fit.low.ending_at(cell) } else { fit.low }
+    == if inset(envelope.band, :low, cell) == 0 {
+      envelope.low.ending_at(cell)
+    } else {
+      envelope.low
+    }
+
   require next.high
-    == if inset(fit.band, :high, cell) == 0 { fit.high.ending_at(cell) } else { fit.high }
+    == if inset(envelope.band, :high, cell) == 0 {
+      envelope.high.ending_at(cell)
+    } else {
+      envelope.high
+    }
+
   claim is_snug(next, cells + [cell]) and is_narrowest(next.band, cells + [cell])
 
   longer = cells + [cell]
-  still_points_along(fit.band, cells, cell)
-  touches_each_period(fit, :low, cells, cell)
-  touches_each_period(fit, :high, cells, cell)
-  prove position(longer, cell, fit.band.connectivity) == cells.size
+  still_points_along(envelope.band, cells, cell)
+  touches_each_period(envelope, :low, cells, cell)
+  touches_each_period(envelope, :high, cells, cell)
+  prove position(longer, cell, envelope.band.connectivity) == cells.size
   prove is_touched(next, :low, longer)
   prove is_touched(next, :high, longer)
 }
 
-proof fn touches_each_period(fit: Fit, side: Side, cells: [Cell], cell: Cell) {
-  spec last = position(cells, fit.edge(side).last, fit.band.connectivity)
+proof fn touches_each_period(envelope: Envelope, side: Side, cells: [Cell], cell: Cell) {
+  spec last = position(cells, envelope.edge(side).last, envelope.band.connectivity)
 
-  require is_offered(fit, cells, cell), fit.band.holds(cell)
+  require is_offered(envelope, cells, cell), envelope.band.holds(cell)
 
-  claim if cells.size - last == fit.band.width() { inset(fit.band, side, cell) == 0 }
+  claim if cells.size - last == envelope.band.width() { inset(envelope.band, side, cell) == 0 }
 
   longer = cells + [cell]
-  still_points_along(fit.band, cells, cell)
-  if cells.size - last == fit.band.width() {
-    tilt_equation(fit.band, side, longer, last, last + 1)
+  still_points_along(envelope.band, cells, cell)
+  if cells.size - last == envelope.band.width() {
+    tilt_equation(envelope.band, side, longer, last, last + 1)
     scaling_keeps_order(
-      inset(fit.band, side, longer[last + 1]),
+      inset(envelope.band, side, longer[last + 1]),
       tilted_inset(longer[last], cell, side, longer[last + 1]),
-      fit.band.width(),
+      envelope.band.width(),
     )
   }
 }
 
 // The near edge's first contact, the far edge's last one and a cell outside the near edge make a
 // triangle. This is its height, against the steps in its base.
-proof fn bulge_of_outside_cell(fit: Fit, cells: [Cell], cell: Cell, side: Side) {
-  spec (near, far) = (fit.edge(side).first, fit.edge(opposite(side)).last)
-  spec steps = cells.size - position(cells, near, fit.band.connectivity)
+proof fn bulge_of_outside_cell(envelope: Envelope, cells: [Cell], cell: Cell, side: Side) {
+  spec (near, far) = (envelope.edge(side).first, envelope.edge(opposite(side)).last)
+  spec steps = cells.size - position(cells, near, envelope.band.connectivity)
   spec bulge = tilted_inset(near, cell, side, far)
 
-  require is_offered(fit, cells, cell), inset(fit.band, side, cell) < 0
+  require is_offered(envelope, cells, cell), inset(envelope.band, side, cell) < 0
 
-  claim if inset(fit.band, side, cell) == -1 {
+  claim if inset(envelope.band, side, cell) == -1 {
     bulge == steps - 1
-      and cells.size - position(cells, far, fit.band.connectivity) == fit.band.width()
+      and cells.size - position(cells, far, envelope.band.connectivity) == envelope.band.width()
   } else {
     bulge >= steps
   }
 
   claim every strip: Strip {
-    if strip.holds_all(cells + [cell], fit.band.connectivity) {
-      norm(strip.slope, fit.band.connectivity) * (steps - bulge) >= steps
+    if strip.holds_all(cells + [cell], envelope.band.connectivity) {
+      norm(strip.slope, envelope.band.connectivity) * (steps - bulge) >= steps
     }
   }
 
-  (connectivity, longer) = (fit.band.connectivity, cells + [cell])
+  (connectivity, longer) = (envelope.band.connectivity, cells + [cell])
   (pivot, at) = (position(cells, near, connectivity), position(cells, far, connectivity))
-  still_points_along(fit.band, cells, cell)
+  still_points_along(envelope.band, cells, cell)
   prove longer[pivot] == near and longer[at] == far and longer[cells.size] == cell
-  prove inset(fit.band, side, far) == fit.band.width() - 1
-  tilt_equation(fit.band, side, longer, pivot, at)
-  solve_bulge(fit.band.width(), bulge, steps, at - pivot, inset(fit.band, side, cell))
+  prove inset(envelope.band, side, far) == envelope.band.width() - 1
+  tilt_equation(envelope.band, side, longer, pivot, at)
+  solve_bulge(envelope.band.width(), bulge, steps, at - pivot, inset(envelope.band, side, cell))
   prove norm(between(near, far), connectivity) + norm(between(far, cell), connectivity) == steps
   prove every strip: Strip {
     if strip.holds_all(longer, connectivity) {
@@ -191,30 +203,32 @@ proof fn solve_bulge(width: Int, bulge: Int, steps: Int, far: Int, outside: Int)
   claim if outside == -1 { bulge == steps - 1 and steps - far == width } else { bulge >= steps }
 }
 
-proof fn far_cell_is_bent(fit: Fit, cells: [Cell], cell: Cell, side: Side) {
-  require is_offered(fit, cells, cell), inset(fit.band, side, cell) < -1
-  claim not is_straight(cells + [cell], fit.band.connectivity)
+proof fn far_cell_is_bent(envelope: Envelope, cells: [Cell], cell: Cell, side: Side) {
+  require is_offered(envelope, cells, cell), inset(envelope.band, side, cell) < -1
+  claim not is_straight(cells + [cell], envelope.band.connectivity)
 
-  bulge_of_outside_cell(fit, cells, cell, side)
+  bulge_of_outside_cell(envelope, cells, cell, side)
 }
 
-proof fn tilting_keeps_a_cell(fit: Fit, cells: [Cell], cell: Cell, side: Side, i: Int) {
-  spec near = fit.edge(side).first
-  spec pivot = position(cells, near, fit.band.connectivity)
+proof fn tilting_keeps_a_cell(envelope: Envelope, cells: [Cell], cell: Cell, side: Side, i: Int) {
+  spec near = envelope.edge(side).first
+  spec pivot = position(cells, near, envelope.band.connectivity)
 
-  require is_offered(fit, cells, cell), inset(fit.band, side, cell) == -1, 0 <= i < cells.size
+  require is_offered(envelope, cells, cell),
+    inset(envelope.band, side, cell) == -1,
+    0 <= i < cells.size
 
   claim 0 <= tilted_inset(near, cell, side, cells[i]) < cells.size - pivot
 
-  still_points_along(fit.band, cells, cell)
-  tilt_equation(fit.band, side, cells + [cell], pivot, i)
-  prove fit.band.holds(cells[i])
+  still_points_along(envelope.band, cells, cell)
+  tilt_equation(envelope.band, side, cells + [cell], pivot, i)
+  prove envelope.band.holds(cells[i])
   solve_inset(
-    fit.band.width(),
+    envelope.band.width(),
     tilted_inset(near, cell, side, cells[i]),
     cells.size - pivot,
     i - pivot,
-    inset(fit.band, side, cells[i]),
+    inset(envelope.band, side, cells[i]),
   )
 }
 
@@ -223,18 +237,25 @@ proof fn solve_inset(width: Int, tilted: Int, steps: Int, at: Int, inset: Int) {
   claim 0 <= tilted < steps
 }
 
-proof fn tilting_is_snug(fit: Fit, next: Fit, cells: [Cell], cell: Cell, side: Side) {
-  spec (near, far) = (fit.edge(side), fit.edge(opposite(side)))
+proof fn tilting_is_snug(
+  envelope: Envelope,
+  next: Envelope,
+  cells: [Cell],
+  cell: Cell,
+  side: Side,
+) {
+  spec (near, far) = (envelope.edge(side), envelope.edge(opposite(side)))
 
-  require is_offered(fit, cells, cell), inset(fit.band, side, cell) == -1
+  require is_offered(envelope, cells, cell), inset(envelope.band, side, cell) == -1
   require next.edge(side) == near.ending_at(cell), next.edge(opposite(side)) == far.only_last()
-  require next.band == band_from(next.low.first, near.first.offset_to(cell), fit.band.connectivity)
+  require next.band
+    == band_from(next.low.first, near.first.offset_to(cell), envelope.band.connectivity)
 
   claim is_snug(next, cells + [cell]) and is_narrowest(next.band, cells + [cell])
 
-  (connectivity, longer) = (fit.band.connectivity, cells + [cell])
+  (connectivity, longer) = (envelope.band.connectivity, cells + [cell])
   pivot = position(cells, near.first, connectivity)
-  bulge_of_outside_cell(fit, cells, cell, side)
+  bulge_of_outside_cell(envelope, cells, cell, side)
   prove longer[pivot] == near.first and longer[cells.size] == cell
   prove next.band.width() == cells.size - pivot
   prove every other: Cell {
@@ -242,7 +263,7 @@ proof fn tilting_is_snug(fit: Fit, next: Fit, cells: [Cell], cell: Cell, side: S
   }
 
   prove every i in 0..cells.size { next.band.holds(cells[i]) } by {
-    tilting_keeps_a_cell(fit, cells, cell, side, i)
+    tilting_keeps_a_cell(envelope, cells, cell, side, i)
   }
 
   prove inset(next.band, side, cell) == 0 and inset(next.band, side, near.first) == 0
