@@ -44,11 +44,11 @@ pub fn Chain.fit(self, tolerance: Int) -> Fitting fails NegativeTolerance {
 
   if tolerance < 0 { fail NegativeTolerance { tolerance } }
 
-  is_vertex = mark_vertices(self, tolerance)
+  is_vertex = find_vertices(self, tolerance)
   var indexes = List<Size>()
   for index in 0..@size() {
     // Each index in the list is the next vertex after the one before it.
-    invariant lists_the_marks(indexes, is_vertex, index)
+    invariant lists_the_vertices(indexes, is_vertex, index)
 
     if is_vertex[index] { indexes.push(index) }
   }
@@ -66,7 +66,7 @@ pub fn Chain.fit(self, tolerance: Int) -> Fitting fails NegativeTolerance {
 
 // Returns, for each cell, whether it's a vertex. The search breaks ties and drops vertices in the
 // order that it meets them, so it's given the same order however the chain was written down.
-fn mark_vertices(chain: Chain, tolerance: Int) -> List<Bool> {
+fn find_vertices(chain: Chain, tolerance: Int) -> List<Bool> {
   require tolerance >= 0
   claim result.size == chain.size()
   claim if chain.size() > 0 { all_fit(chain, result, tolerance) }
@@ -79,11 +79,12 @@ fn mark_vertices(chain: Chain, tolerance: Int) -> List<Bool> {
 
   reading = least_reading(chain)
   copied = reading.of(chain)
-  chosen = choose_vertices(copied, tolerance)
-  marks = List.filled_by(chain.size(), index => chosen[reading.position(chain, index)])
-  proof reading_keeps_the_fit(chain, reading, copied, marks, chosen, tolerance)
+  is_vertex_of_copy = choose_vertices(copied, tolerance)
+  is_vertex =
+    List.filled_by(chain.size(), index => is_vertex_of_copy[reading.position(chain, index)])
+  proof reading_keeps_the_fit(chain, reading, copied, is_vertex, is_vertex_of_copy, tolerance)
   proof reading_keeps_a_fit(chain, reading, copied, tolerance, 0, chain.size() - 1)
-  marks
+  is_vertex
 }
 
 // Whether some of the chain's indexes increase, and include an open chain's ends. Only an empty

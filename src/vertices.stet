@@ -40,10 +40,10 @@ fn cut_exactly(chain: Chain) -> List<Bool> {
 
   proof every_step_fits(chain)
   var cuts = Cuts { chain, tolerance: 0, is_vertex: List.filled(chain.size(), true) }
-  if not chain.is_closed and cuts.join(0, chain.size() - 1) { return cuts.is_vertex }
+  if not chain.is_closed and cuts.drop_between(0, chain.size() - 1) { return cuts.is_vertex }
 
   route = exact_route(chain)
-  for k in 1..route.size { _ = cuts.join(route[k - 1], route[k]) }
+  for k in 1..route.size { _ = cuts.drop_between(route[k - 1], route[k]) }
   cuts.is_vertex
 }
 
@@ -265,8 +265,8 @@ fn Cuts.lengthen(edit self, anchor: Size, way: Way) -> Bool {
   has_grown
 }
 
-// Makes one piece of all that's between two vertices, and returns true, if that piece fits.
-fn Cuts.join(edit self, from: Size, to: Size) -> Bool {
+// Drops all the vertices between two others, and returns true, if the piece that's left fits.
+fn Cuts.drop_between(edit self, from: Size, to: Size) -> Bool {
   if not (@chain.has_piece(from, to) and @is_vertex[from] and @is_vertex[to]) { return false }
   if not @chain.fits(from, to, @tolerance) { return false }
   @clear_between(from, to)

@@ -2,28 +2,28 @@
 
 part of chain
 
-// Whether a list has just the marked indexes that are before `end`, in order.
-spec fn lists_the_marks(indexes: [Size], marks: [Bool], end: Int) -> Bool {
-  end <= marks.size
-    and (every index in indexes { index < end and marks[index] })
+// Whether a list has just the indexes of the vertices before `end`, in order.
+spec fn lists_the_vertices(indexes: [Size], is_vertex: [Bool], end: Int) -> Bool {
+  end <= is_vertex.size
+    and (every index in indexes { index < end and is_vertex[index] })
     and (every k in 1..indexes.size {
-      indexes[k - 1] < indexes[k] and is_cut(marks, indexes[k - 1], indexes[k])
+      indexes[k - 1] < indexes[k] and is_cut(is_vertex, indexes[k - 1], indexes[k])
     })
     and every index in 0..end {
-      if marks[index] {
+      if is_vertex[index] {
         indexes.size > 0 and indexes[0] <= index <= indexes[indexes.size - 1]
       }
     }
 }
 
-proof fn listing_keeps_the_fit(chain: Chain, marks: [Bool], indexes: [Size], tolerance: Int) {
-  require marks.size == chain.size(), lists_the_marks(indexes, marks, marks.size)
-  require chain.size() == 0 or all_fit(chain, marks, tolerance),
-    none_is_spare(chain, marks, tolerance)
+proof fn listing_keeps_the_fit(chain: Chain, is_vertex: [Bool], indexes: [Size], tolerance: Int) {
+  require is_vertex.size == chain.size(), lists_the_vertices(indexes, is_vertex, is_vertex.size)
+  require chain.size() == 0 or all_fit(chain, is_vertex, tolerance),
+    none_is_spare(chain, is_vertex, tolerance)
   claim chain.is_cut_at(indexes) and chain.pieces_fit(indexes, tolerance)
   claim chain.has_no_spare(indexes, tolerance)
 
-  prove every k in 0..indexes.size { is_cut(marks, indexes[k], vertex_after(indexes, k)) }
+  prove every k in 0..indexes.size { is_cut(is_vertex, indexes[k], vertex_after(indexes, k)) }
 }
 
 // The chain from its first vertex to its last, or round to the first again.

@@ -73,25 +73,33 @@ proof fn reading_keeps_a_fit(
   }
 }
 
-spec fn Reading.carries(self, marks: [Bool], chosen: [Bool]) -> Bool {
-  @start < marks.size
-    and chosen.size == marks.size
-    and every index in 0..marks.size { marks[index] == chosen[@place(marks.size, index)] }
+spec fn Reading.carries(self, is_vertex: [Bool], is_vertex_of_copy: [Bool]) -> Bool {
+  @start < is_vertex.size
+    and is_vertex_of_copy.size == is_vertex.size
+    and every index in 0..is_vertex.size {
+      is_vertex[index] == is_vertex_of_copy[@place(is_vertex.size, index)]
+    }
 }
 
-proof fn reading_keeps_a_cut(reading: Reading, marks: [Bool], chosen: [Bool], from: Int, to: Int) {
-  spec (start, end) = (reading.place(marks.size, from), reading.place(marks.size, to))
+proof fn reading_keeps_a_cut(
+  reading: Reading,
+  is_vertex: [Bool],
+  is_vertex_of_copy: [Bool],
+  from: Int,
+  to: Int,
+) {
+  spec (start, end) = (reading.place(is_vertex.size, from), reading.place(is_vertex.size, to))
 
-  require reading.carries(marks, chosen), is_cut(marks, from, to)
+  require reading.carries(is_vertex, is_vertex_of_copy), is_cut(is_vertex, from, to)
 
   claim if reading.way == :forward {
-    is_cut(chosen, start, end)
+    is_cut(is_vertex_of_copy, start, end)
   } else {
-    is_cut(chosen, end, start)
+    is_cut(is_vertex_of_copy, end, start)
   }
 
-  prove every position in 0..marks.size {
-    chosen[position] == marks[reading.source(marks.size, position)]
+  prove every position in 0..is_vertex.size {
+    is_vertex_of_copy[position] == is_vertex[reading.source(is_vertex.size, position)]
   }
 }
 
@@ -105,43 +113,49 @@ proof fn reading_keeps_the_fit(
   chain: Chain,
   reading: Reading,
   copied: Chain,
-  marks: [Bool],
-  chosen: [Bool],
+  is_vertex: [Bool],
+  is_vertex_of_copy: [Bool],
   tolerance: Int,
 ) {
-  require reading.gives(chain, copied), reading.carries(marks, chosen)
-  require all_fit(copied, chosen, tolerance), none_is_spare(copied, chosen, tolerance)
-  claim all_fit(chain, marks, tolerance) and none_is_spare(chain, marks, tolerance)
+  require reading.gives(chain, copied), reading.carries(is_vertex, is_vertex_of_copy)
+  require all_fit(copied, is_vertex_of_copy, tolerance),
+    none_is_spare(copied, is_vertex_of_copy, tolerance)
+  claim all_fit(chain, is_vertex, tolerance) and none_is_spare(chain, is_vertex, tolerance)
 
-  prove every position in 0..marks.size {
-    chosen[position] == marks[reading.source(marks.size, position)]
+  prove every position in 0..is_vertex.size {
+    is_vertex_of_copy[position] == is_vertex[reading.source(is_vertex.size, position)]
   }
 
-  prove every from in 0..marks.size {
-    every to in 0..marks.size {
-      if is_cut(marks, from, to) and chain.has_piece(from, to) {
+  prove every from in 0..is_vertex.size {
+    every to in 0..is_vertex.size {
+      if is_cut(is_vertex, from, to) and chain.has_piece(from, to) {
         chain.piece_fits(from, to, tolerance)
       }
     }
   } by {
-    if is_cut(marks, from, to) and chain.has_piece(from, to) {
+    if is_cut(is_vertex, from, to) and chain.has_piece(from, to) {
       reading_keeps_a_fit(chain, reading, copied, tolerance, from, to)
     }
   }
 
-  prove every from in 0..marks.size {
-    every middle in 0..marks.size {
-      every to in 0..marks.size {
-        if is_join(chain, marks, from, middle, to) { not chain.piece_fits(from, to, tolerance) }
+  prove every from in 0..is_vertex.size {
+    every middle in 0..is_vertex.size {
+      every to in 0..is_vertex.size {
+        if is_join(chain, is_vertex, from, middle, to) { not chain.piece_fits(from, to, tolerance) }
       }
     }
   } by {
-    if is_join(chain, marks, from, middle, to) {
-      reading_keeps_a_cut(reading, marks, chosen, from, middle)
-      reading_keeps_a_cut(reading, marks, chosen, middle, to)
+    if is_join(chain, is_vertex, from, middle, to) {
+      reading_keeps_a_cut(reading, is_vertex, is_vertex_of_copy, from, middle)
+      reading_keeps_a_cut(reading, is_vertex, is_vertex_of_copy, middle, to)
       reading_keeps_a_fit(chain, reading, copied, tolerance, from, to)
-      prove next_is_needed(copied, chosen, tolerance, reading.place(marks.size, from))
-      prove next_is_needed(copied, chosen, tolerance, reading.place(marks.size, to))
+      prove next_is_needed(
+        copied,
+        is_vertex_of_copy,
+        tolerance,
+        reading.place(is_vertex.size, from),
+      )
+      prove next_is_needed(copied, is_vertex_of_copy, tolerance, reading.place(is_vertex.size, to))
     }
   }
 }

@@ -1,4 +1,4 @@
-// What each stage of choosing vertices keeps true. `marks` says which cells are vertices.
+// What each stage of choosing vertices keeps true.
 
 part of vertices
 
@@ -7,54 +7,59 @@ internal spec fn is_between(from: Int, index: Int, to: Int) -> Bool {
   if from < to { from < index < to } else { index > from or index < to }
 }
 
-internal spec fn is_clear(marks: [Bool], from: Int, to: Int) -> Bool {
-  every index in 0..marks.size {
-    if is_between(from, index, to) { not marks[index] }
+internal spec fn is_clear(is_vertex: [Bool], from: Int, to: Int) -> Bool {
+  every index in 0..is_vertex.size {
+    if is_between(from, index, to) { not is_vertex[index] }
   }
 }
 
 // Whether one vertex is the next after another.
-internal spec fn is_cut(marks: [Bool], from: Int, to: Int) -> Bool {
-  0 <= from < marks.size
-    and 0 <= to < marks.size
-    and marks[from]
-    and marks[to]
-    and is_clear(marks, from, to)
+internal spec fn is_cut(is_vertex: [Bool], from: Int, to: Int) -> Bool {
+  0 <= from < is_vertex.size
+    and 0 <= to < is_vertex.size
+    and is_vertex[from]
+    and is_vertex[to]
+    and is_clear(is_vertex, from, to)
 }
 
-internal spec fn all_fit(chain: Chain, marks: [Bool], tolerance: Int) -> Bool {
-  marks.size == chain.size()
-    and marks.size > 0
+internal spec fn all_fit(chain: Chain, is_vertex: [Bool], tolerance: Int) -> Bool {
+  is_vertex.size == chain.size()
+    and is_vertex.size > 0
     and (if chain.is_closed {
-      any index in 0..marks.size { marks[index] }
+      any index in 0..is_vertex.size { is_vertex[index] }
     } else {
-      marks[0] and marks[marks.size - 1]
+      is_vertex[0] and is_vertex[is_vertex.size - 1]
     })
-    and every from in 0..marks.size {
-      every to in 0..marks.size {
-        if is_cut(marks, from, to) and (from < to or chain.is_closed) {
+    and every from in 0..is_vertex.size {
+      every to in 0..is_vertex.size {
+        if is_cut(is_vertex, from, to) and (from < to or chain.is_closed) {
           chain.piece_fits(from, to, tolerance)
         }
       }
     }
 }
 
-internal spec fn none_is_spare(chain: Chain, marks: [Bool], tolerance: Int) -> Bool {
-  every from in 0..marks.size { next_is_needed(chain, marks, tolerance, from) }
+internal spec fn none_is_spare(chain: Chain, is_vertex: [Bool], tolerance: Int) -> Bool {
+  every from in 0..is_vertex.size { next_is_needed(chain, is_vertex, tolerance, from) }
 }
 
-internal spec fn next_is_needed(chain: Chain, marks: [Bool], tolerance: Int, from: Int) -> Bool {
-  every middle in 0..marks.size {
-    every to in 0..marks.size {
-      if is_join(chain, marks, from, middle, to) { not chain.piece_fits(from, to, tolerance) }
+internal spec fn next_is_needed(
+  chain: Chain,
+  is_vertex: [Bool],
+  tolerance: Int,
+  from: Int,
+) -> Bool {
+  every middle in 0..is_vertex.size {
+    every to in 0..is_vertex.size {
+      if is_join(chain, is_vertex, from, middle, to) { not chain.piece_fits(from, to, tolerance) }
     }
   }
 }
 
 // Whether `middle` is a vertex that could be spare, and the other two are its neighbors.
-internal spec fn is_join(chain: Chain, marks: [Bool], from: Int, middle: Int, to: Int) -> Bool {
-  is_cut(marks, from, middle)
-    and is_cut(marks, middle, to)
+internal spec fn is_join(chain: Chain, is_vertex: [Bool], from: Int, middle: Int, to: Int) -> Bool {
+  is_cut(is_vertex, from, middle)
+    and is_cut(is_vertex, middle, to)
     and if chain.is_closed { from != middle } else { from < middle < to }
 }
 
@@ -62,21 +67,21 @@ internal spec fn fits_whole(chain: Chain, tolerance: Int) -> Bool {
   not chain.is_closed and chain.piece_fits(0, chain.size() - 1, tolerance)
 }
 
-internal spec fn is_uncut(chain: Chain, marks: [Bool]) -> Bool {
-  not chain.is_closed and every index in 1..marks.size - 1 { not marks[index] }
+internal spec fn is_uncut(chain: Chain, is_vertex: [Bool]) -> Bool {
+  not chain.is_closed and every index in 1..is_vertex.size - 1 { not is_vertex[index] }
 }
 
 // With every cell as a vertex, a chain fits exactly.
 proof fn every_step_fits(chain: Chain) {
-  spec marks = List.filled(chain.size(), true)
+  spec is_vertex = List.filled(chain.size(), true)
 
   require chain.size() >= 2
 
-  claim all_fit(chain, marks, 0)
+  claim all_fit(chain, is_vertex, 0)
 
-  prove every from in 0..marks.size {
-    every to in 0..marks.size {
-      if is_cut(marks, from, to) and (from < to or chain.is_closed) {
+  prove every from in 0..is_vertex.size {
+    every to in 0..is_vertex.size {
+      if is_cut(is_vertex, from, to) and (from < to or chain.is_closed) {
         chain.piece_fits(from, to, 0)
       }
     }
@@ -87,14 +92,14 @@ proof fn every_step_fits(chain: Chain) {
 }
 
 // Whether every piece up to a vertex fits, and there's none after it yet.
-spec fn fit_so_far(chain: Chain, marks: [Bool], tolerance: Int, last: Int) -> Bool {
-  0 <= last < marks.size
-    and marks[0]
-    and marks[last]
-    and (every index in last + 1..marks.size { not marks[index] })
-    and every from in 0..marks.size {
-      every to in 0..marks.size {
-        if is_cut(marks, from, to) and from < to { chain.piece_fits(from, to, tolerance) }
+spec fn fit_so_far(chain: Chain, is_vertex: [Bool], tolerance: Int, last: Int) -> Bool {
+  0 <= last < is_vertex.size
+    and is_vertex[0]
+    and is_vertex[last]
+    and (every index in last + 1..is_vertex.size { not is_vertex[index] })
+    and every from in 0..is_vertex.size {
+      every to in 0..is_vertex.size {
+        if is_cut(is_vertex, from, to) and from < to { chain.piece_fits(from, to, tolerance) }
       }
     }
 }
@@ -113,11 +118,11 @@ spec fn is_pending(chain: Chain, from: Int, piece: Pending) -> Bool {
   piece.to < chain.size() and 0 < to - from <= 2 * piece.limit
 }
 
-proof fn adding_a_piece(chain: Chain, marks: [Bool], tolerance: Int, from: Int, to: Int) {
-  spec more = marks.with_item_at(to, true)
+proof fn adding_a_piece(chain: Chain, is_vertex: [Bool], tolerance: Int, from: Int, to: Int) {
+  spec more = is_vertex.with_item_at(to, true)
 
-  require marks.size == chain.size(), fit_so_far(chain, marks, tolerance, from)
-  require from < to < marks.size or (to == 0 and chain.is_closed),
+  require is_vertex.size == chain.size(), fit_so_far(chain, is_vertex, tolerance, from)
+  require from < to < is_vertex.size or (to == 0 and chain.is_closed),
     chain.piece_fits(from, to, tolerance)
 
   claim if from < to { fit_so_far(chain, more, tolerance, to) }
@@ -136,8 +141,9 @@ spec fn is_ahead(chain: Chain, from: Int, to: Int, way: Way) -> Bool {
   chain.is_closed or if way == :forward { from < to } else { to < from }
 }
 
-spec fn is_among(fewer: [Bool], marks: [Bool]) -> Bool {
-  fewer.size == marks.size and every index in 0..marks.size { marks[index] or not fewer[index] }
+spec fn is_among(fewer: [Bool], is_vertex: [Bool]) -> Bool {
+  fewer.size == is_vertex.size
+    and every index in 0..is_vertex.size { is_vertex[index] or not fewer[index] }
 }
 
 // Whether the vertices inside a piece were replaced by one, or by none.
