@@ -257,7 +257,7 @@ fn Cuts.lengthen(edit self, anchor: Size, way: Way) -> Bool {
 
     (from, to) = if way == :forward { (anchor, end) } else { (end, anchor) }
     if not @chain.fits(from, to, @tolerance) { break }
-    @clear_between(from, to)
+    @recut(from, none, to)
     has_grown = true
     count *= 2
   }
@@ -269,19 +269,35 @@ fn Cuts.lengthen(edit self, anchor: Size, way: Way) -> Bool {
 fn Cuts.drop_between(edit self, from: Size, to: Size) -> Bool {
   if not (@chain.has_piece(from, to) and @is_vertex[from] and @is_vertex[to]) { return false }
   if not @chain.fits(from, to, @tolerance) { return false }
-  @clear_between(from, to)
+  @recut(from, none, to)
   true
 }
 
-fn Cuts.clear_between(edit self, from: Size, to: Size) {
+// Replaces all the vertices between two others with one, or with none.
+fn Cuts.recut(edit self, from: Size, middle: Size?, to: Size) {
   proved require @chain.has_piece(from, to), @is_vertex[from], @is_vertex[to]
-  proved require @chain.piece_fits(from, to, @tolerance)
-  claim is_recut(old @is_vertex, @is_vertex, from, none, to)
+  proved require if middle is some(index) {
+    can_cut_at(@chain, @tolerance, from, index, to)
+  } else {
+    @chain.piece_fits(from, to, @tolerance)
+  }
+
+  claim is_recut(old @is_vertex, @is_vertex, from, middle, to)
   claim never panics
 
-  for step in 1..@chain.steps_between(from, to) { @is_vertex[@chain.onward(from, step)] = false }
+  if from < to {
+    @is_vertex[from + 1..to].fill(false)
+  } else {
+    @is_vertex[from + 1..].fill(false)
+    @is_vertex[..to].fill(false)
+  }
 
-  proof joining_keeps_the_fit(@chain, old @is_vertex, @is_vertex, @tolerance, from, to)
+  if middle is some(index) {
+    @is_vertex[index] = true
+    proof recutting_keeps_the_fit(@chain, old @is_vertex, @is_vertex, @tolerance, from, index, to)
+  } else {
+    proof dropping_keeps_the_fit(@chain, old @is_vertex, @is_vertex, @tolerance, from, to)
+  }
 }
 
 // Moves each vertex to the sharpest bend between its neighbors, if both of its pieces would still
@@ -300,10 +316,7 @@ fn Cuts.settle(edit self) {
     // If each vertex could go back past where the last one was, one piece could grow all the way.
     room = @chain.steps_between(previous else from, to)
     if bend != index and @chain.steps_between(bend, to) < room and @fits_through(from, bend, to) {
-      spec before = @is_vertex
-      @is_vertex[index] = false
-      @is_vertex[bend] = true
-      proof recutting_keeps_the_fit(@chain, before, @is_vertex, @tolerance, from, bend, to)
+      @recut(from, bend, to)
     }
 
     (resume, previous) = (to, index)
@@ -327,11 +340,7 @@ fn Cuts.merge_pairs(edit self) {
     if second == from or not @is_join(second) { continue }
     to = @next(second, :forward)
     if @stand_in(from, first, second, to) is some(index) {
-      spec before = @is_vertex
-      @is_vertex[first] = false
-      @is_vertex[second] = false
-      @is_vertex[index] = true
-      proof recutting_keeps_the_fit(@chain, before, @is_vertex, @tolerance, from, index, to)
+      @recut(from, index, to)
       resume = to
     }
   }
@@ -340,13 +349,7 @@ fn Cuts.merge_pairs(edit self) {
 // Returns a cell near the second or third of four vertices that could replace both.
 fn Cuts.stand_in(self, from: Size, first: Size, second: Size, to: Size) -> Size? {
   require @chain.has_piece(from, to)
-  claim if result is some(index) {
-    index < @chain.size()
-      and is_between(from, index, to)
-      and @chain.piece_fits(from, index, @tolerance)
-      and @chain.piece_fits(index, to, @tolerance)
-  }
-
+  claim if result is some(index) { can_cut_at(@chain, @tolerance, from, index, to) }
   claim never panics
 
   (one, other) = (@chain.steps_between(from, first), @chain.steps_between(from, second))

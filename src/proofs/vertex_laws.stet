@@ -146,6 +146,14 @@ spec fn is_among(fewer: [Bool], is_vertex: [Bool]) -> Bool {
     and every index in 0..is_vertex.size { is_vertex[index] or not fewer[index] }
 }
 
+// Whether a cell is inside a piece, and cuts it into two that fit.
+spec fn can_cut_at(chain: Chain, tolerance: Int, from: Int, middle: Int, to: Int) -> Bool {
+  0 <= middle < chain.size()
+    and is_between(from, middle, to)
+    and chain.piece_fits(from, middle, tolerance)
+    and chain.piece_fits(middle, to, tolerance)
+}
+
 // Whether the vertices inside a piece were replaced by one, or by none.
 spec fn is_recut(before: [Bool], after: [Bool], from: Int, middle: Int?, to: Int) -> Bool {
   after.size == before.size and every index in 0..after.size {
@@ -153,7 +161,7 @@ spec fn is_recut(before: [Bool], after: [Bool], from: Int, middle: Int?, to: Int
   }
 }
 
-proof fn joining_keeps_the_fit(
+proof fn dropping_keeps_the_fit(
   chain: Chain,
   before: [Bool],
   after: [Bool],
@@ -176,10 +184,7 @@ proof fn recutting_keeps_the_fit(
   to: Int,
 ) {
   require all_fit(chain, before, tolerance), chain.has_piece(from, to), before[from], before[to]
-  require 0 <= middle < before.size,
-    is_between(from, middle, to),
-    is_recut(before, after, from, middle, to)
-  require chain.piece_fits(from, middle, tolerance), chain.piece_fits(middle, to, tolerance)
+  require is_recut(before, after, from, middle, to), can_cut_at(chain, tolerance, from, middle, to)
   claim all_fit(chain, after, tolerance)
 
   prove every a in 0..after.size {
