@@ -12,6 +12,9 @@ part proofs/fit_laws
 part proofs/drawing_laws
 
 import ./band { Band }
+import ./cuts {
+  all_fit, fits_whole, is_between, is_cut, is_join, is_uncut, next_is_needed, none_is_spare,
+}
 import ./grid { Cell, Connectivity, Offset }
 import ./polyline { Polyline, joined, joined_has_its_ends, joined_is_linked }
 import ./segment { Segment, goes_one_way, joins_its_ends, segment_is_reversible }
@@ -19,9 +22,7 @@ import ./straight {
   Strip, band_shows_straight, is_heading_of, is_narrowest, is_straight, part_is_straight,
 }
 import ./tracker { Tracker, slope_is_the_heading }
-import ./vertices {
-  all_fit, choose_vertices, fits_whole, is_cut, is_join, is_uncut, next_is_needed, none_is_spare,
-}
+import ./vertices { choose_vertices }
 import ./walking {
   can_reach, catches_up, is_cut_off, is_left_behind, is_within, keeps_in_step, stays_cut_off,
   walk_together, walks_backward_too, walks_join,

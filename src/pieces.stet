@@ -1,4 +1,5 @@
-// Decides whether a piece of a chain is close enough to the segment between its ends.
+// Decides whether a piece of a chain is close enough to the segment between its ends, and finds
+// where it bends most.
 
 part of chain
 
@@ -103,4 +104,31 @@ internal fn Chain.fits(self, from: Int, to: Int, tolerance: Int) -> Bool {
 
 fn is_near(a: Cell, b: Cell, tolerance: Int) -> Bool {
   (a.x - b.x).abs() <= tolerance and (a.y - b.y).abs() <= tolerance
+}
+
+// Returns the cell inside a piece that makes the longest detour between its ends, of those within
+// `limit` steps of both. Unlike the cell that's furthest from the segment, that's at the corner
+// even if one side is far longer than the other, and at the tip where the piece goes back.
+internal fn Chain.sharpest_bend(self, from: Size, to: Size, limit: Size) -> Size {
+  require @has_piece(from, to), 2 <= @steps_between(from, to) <= 2 * limit
+  claim result < @size() and is_between(from, result, to)
+  claim @steps_between(from, result) <= limit and @steps_between(result, to) <= limit
+  claim never panics
+
+  steps = @steps_between(from, to)
+  (start, end) = (@cells[from], @cells[to])
+  (first, last) = (max(steps - limit, 1), min(limit, steps - 1))
+  var best = first, longest = 0.0
+  for step in first..last + 1 {
+    cell = @cells[@onward(from, step)]
+    detour = length(start, cell) + length(cell, end)
+    if detour > longest { (best, longest) = (step, detour) }
+  }
+
+  @onward(from, best)
+}
+
+fn length(from: Cell, to: Cell) -> F64 {
+  (dx, dy) = (F64(to.x - from.x), F64(to.y - from.y))
+  (dx * dx + dy * dy).sqrt()
 }

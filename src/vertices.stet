@@ -2,9 +2,9 @@
 
 part proofs/vertex_laws
 
-import ./chain { Chain, Way, one_step_fits }
+import ./chain { Chain, one_step_fits }
+import ./cuts { Cuts, all_fit, every_step_fits, fits_whole, is_cut, is_uncut, none_is_spare }
 import ./exact { exact_route }
-import ./grid { Cell }
 
 // Returns, for each cell, whether it's a vertex.
 internal fn choose_vertices(chain: Chain, tolerance: Int) -> List<Bool> {
@@ -20,7 +20,7 @@ internal fn choose_vertices(chain: Chain, tolerance: Int) -> List<Bool> {
     split_until_it_fits(chain, tolerance)
   }
 
-  var cuts = Cuts { chain, tolerance, is_vertex }
+  var cuts = Cuts(chain, tolerance, is_vertex)
   cuts.drop_spares()
   cuts.settle()
   cuts.drop_spares()
@@ -39,7 +39,7 @@ fn cut_exactly(chain: Chain) -> List<Bool> {
   claim terminates
 
   proof every_step_fits(chain)
-  var cuts = Cuts { chain, tolerance: 0, is_vertex: List.filled(chain.size(), true) }
+  var cuts = Cuts(chain, 0, List.filled(chain.size(), true))
   if not chain.is_closed and cuts.drop_between(0, chain.size() - 1) { return cuts.is_vertex }
 
   route = exact_route(chain)
@@ -91,277 +91,9 @@ fn split_until_it_fits(chain: Chain, tolerance: Int) -> List<Bool> {
       proof one_step_fits(chain, from, to, tolerance)
       shorter = limit - limit / 3
       pending.push(Pending { to, limit: shorter })
-      pending.push(Pending { to: sharpest_bend(chain, from, to, limit), limit: shorter })
+      pending.push(Pending { to: chain.sharpest_bend(from, to, limit), limit: shorter })
     }
   }
 
   is_vertex
-}
-
-// Returns the cell inside a piece that makes the longest detour between its ends, of those within
-// `limit` steps of both. Unlike the cell that's furthest from the segment, that's at the corner
-// even if one side is far longer than the other, and at the tip where the piece goes back.
-fn sharpest_bend(chain: Chain, from: Size, to: Size, limit: Size) -> Size {
-  require chain.has_piece(from, to), 2 <= chain.steps_between(from, to) <= 2 * limit
-  claim result < chain.size() and is_between(from, result, to)
-  claim chain.steps_between(from, result) <= limit and chain.steps_between(result, to) <= limit
-  claim never panics
-
-  steps = chain.steps_between(from, to)
-  (start, end) = (chain.cells[from], chain.cells[to])
-  (first, last) = (max(steps - limit, 1), min(limit, steps - 1))
-  var best = first, longest = 0.0
-  for step in first..last + 1 {
-    cell = chain.cells[chain.onward(from, step)]
-    detour = length(start, cell) + length(cell, end)
-    if detour > longest { (best, longest) = (step, detour) }
-  }
-
-  chain.onward(from, best)
-}
-
-fn length(from: Cell, to: Cell) -> F64 {
-  (dx, dy) = (F64(to.x - from.x), F64(to.y - from.y))
-  (dx * dx + dy * dy).sqrt()
-}
-
-// A chain that's cut into pieces, all of which fit.
-type Cuts { chain: read Chain, tolerance: Int, is_vertex: List<Bool> }
-  claim @chain.size() >= 2 and @tolerance >= 0 and all_fit(@chain, @is_vertex, @tolerance)
-
-// Returns the next vertex one way, which is the same one if it's alone.
-fn Cuts.next(self, vertex: Size, way: Way) -> Size {
-  require vertex < @chain.size(), @is_vertex[vertex]
-  claim if way == :forward {
-    is_cut(@is_vertex, vertex, result)
-  } else {
-    is_cut(@is_vertex, result, vertex)
-  }
-
-  claim never panics
-  claim terminates
-
-  step = if way == :forward { 1 } else { @chain.size() - 1 }
-  var index = @chain.onward(vertex, step)
-  while not @is_vertex[index] {
-    invariant if way == :forward {
-      is_clear(@is_vertex, vertex, index)
-    } else {
-      is_clear(@is_vertex, index, vertex)
-    }
-
-    decreases @chain.size() - steps_away(@chain, vertex, index, way)
-
-    index = @chain.onward(index, step)
-  }
-
-  index
-}
-
-fn Cuts.is_end(self, index: Size) -> Bool {
-  not @chain.is_closed and (index == 0 or index == @chain.size() - 1)
-}
-
-// Whether there's a vertex at an index that joins two pieces. An open chain's ends don't, and nor
-// does a lone vertex.
-fn Cuts.is_join(self, index: Size) -> Bool {
-  require index < @chain.size()
-
-  @is_vertex[index] and not @is_end(index) and @next(index, :forward) != index
-}
-
-// Sweeps to and fro until no vertex is spare.
-fn Cuts.drop_spares(edit self) {
-  claim none_is_spare(@chain, @is_vertex, @tolerance)
-  claim is_among(@is_vertex, old @is_vertex)
-  claim never panics
-  claim terminates
-
-  while @sweep(:forward) {
-    decreases @is_vertex.count_of(true)
-
-    _ = @sweep(:backward)
-  }
-}
-
-// Returns whether any vertex was dropped.
-fn Cuts.sweep(edit self, way: Way) -> Bool {
-  claim is_among(@is_vertex, old @is_vertex)
-  claim if result {
-    @is_vertex.count_of(true) < (old @is_vertex).count_of(true)
-  } else {
-    @is_vertex == old @is_vertex
-  }
-
-  claim if not result and way == :forward { none_is_spare(@chain, @is_vertex, @tolerance) }
-  claim never panics
-  claim terminates
-
-  var has_dropped = false
-  for i in 0..@chain.size() {
-    // Until one is dropped, each vertex that's been passed needs the next.
-    invariant has_dropped
-      or way != :forward
-      or every from in 0..i { next_is_needed(@chain, @is_vertex, @tolerance, from) }
-
-    index = if way == :forward { i } else { @chain.size() - 1 - i }
-    if @is_vertex[index] and @lengthen(index, way) { has_dropped = true }
-  }
-
-  has_dropped
-}
-
-// Lengthens the piece that leaves a vertex one way, past one more vertex, then two, then four, for
-// as long as it fits. Returns whether it grew. Going one at a time would take quadratic time where
-// a chain circles near one vertex, since each drop there makes just the next vertex spare.
-fn Cuts.lengthen(edit self, anchor: Size, way: Way) -> Bool {
-  require anchor < @chain.size(), @is_vertex[anchor]
-  claim is_among(@is_vertex, old @is_vertex)
-  claim if result {
-    @is_vertex.count_of(true) < (old @is_vertex).count_of(true)
-  } else {
-    @is_vertex == old @is_vertex
-  }
-
-  claim if not result and way == :forward { next_is_needed(@chain, @is_vertex, @tolerance, anchor) }
-  claim never panics
-  claim terminates
-
-  var end = @next(anchor, way), count = 1, has_grown = false
-  while end != anchor and not @is_end(end) {
-    invariant end < @chain.size() and @is_vertex[end] and @is_vertex[anchor]
-    invariant is_among(@is_vertex, old @is_vertex)
-    invariant if has_grown {
-      @is_vertex.count_of(true) < (old @is_vertex).count_of(true)
-    } else {
-      @is_vertex == old @is_vertex and count == 1
-    }
-
-    invariant has_grown or way != :forward or is_cut(@is_vertex, anchor, end)
-    invariant end == anchor
-      or @is_end(end)
-      or (1 <= count <= steps_away(@chain, anchor, end, way) and is_ahead(@chain, anchor, end, way))
-    decreases @chain.size() - steps_away(@chain, anchor, end, way)
-
-    spec passed = end
-    for done in 0..count {
-      invariant end < @chain.size() and @is_vertex[end] and is_ahead(@chain, anchor, end, way)
-      invariant steps_away(@chain, anchor, end, way)
-        >= steps_away(@chain, anchor, passed, way) + done
-      invariant done > 0 or end == passed
-      invariant done != 1 or way != :forward or is_cut(@is_vertex, passed, end)
-
-      if end == anchor or @is_end(end) { break }
-      end = @next(end, way)
-    }
-
-    (from, to) = if way == :forward { (anchor, end) } else { (end, anchor) }
-    if not @chain.fits(from, to, @tolerance) { break }
-    @recut(from, none, to)
-    has_grown = true
-    count *= 2
-  }
-
-  has_grown
-}
-
-// Drops all the vertices between two others, and returns true, if the piece that's left fits.
-fn Cuts.drop_between(edit self, from: Size, to: Size) -> Bool {
-  if not (@chain.has_piece(from, to) and @is_vertex[from] and @is_vertex[to]) { return false }
-  if not @chain.fits(from, to, @tolerance) { return false }
-  @recut(from, none, to)
-  true
-}
-
-// Replaces all the vertices between two others with one, or with none.
-fn Cuts.recut(edit self, from: Size, middle: Size?, to: Size) {
-  proved require @chain.has_piece(from, to), @is_vertex[from], @is_vertex[to]
-  proved require if middle is some(index) {
-    can_cut_at(@chain, @tolerance, from, index, to)
-  } else {
-    @chain.piece_fits(from, to, @tolerance)
-  }
-
-  claim is_recut(old @is_vertex, @is_vertex, from, middle, to)
-  claim never panics
-
-  if from < to {
-    @is_vertex[from + 1..to].fill(false)
-  } else {
-    @is_vertex[from + 1..].fill(false)
-    @is_vertex[..to].fill(false)
-  }
-
-  if middle is some(index) {
-    @is_vertex[index] = true
-    proof recutting_keeps_the_fit(@chain, old @is_vertex, @is_vertex, @tolerance, from, index, to)
-  } else {
-    proof dropping_keeps_the_fit(@chain, old @is_vertex, @is_vertex, @tolerance, from, to)
-  }
-}
-
-// Moves each vertex to the sharpest bend between its neighbors, if both of its pieces would still
-// fit. One that was chosen for a longer piece, or as a loop's start, can be a little off a corner.
-fn Cuts.settle(edit self) {
-  claim if is_uncut(@chain, old @is_vertex) { @is_vertex == old @is_vertex }
-  claim never panics
-  claim terminates
-
-  var resume = 0, previous: Size? = none
-  for index in 0..@chain.size() {
-    if index < resume or not @is_join(index) { continue }
-    (from, to) = (@next(index, :backward), @next(index, :forward))
-    bend = sharpest_bend(@chain, from, to, @chain.size())
-
-    // If each vertex could go back past where the last one was, one piece could grow all the way.
-    room = @chain.steps_between(previous else from, to)
-    if bend != index and @chain.steps_between(bend, to) < room and @fits_through(from, bend, to) {
-      @recut(from, bend, to)
-    }
-
-    (resume, previous) = (to, index)
-  }
-}
-
-// How many steps a vertex may move to take over from its neighbor.
-const merge_reach = 3
-
-// Replaces two vertices with one, where a cell near either will do for both. A ragged corner's
-// sharpest bend can stick out so far that a side from it needs a second vertex.
-fn Cuts.merge_pairs(edit self) {
-  claim if is_uncut(@chain, old @is_vertex) { @is_vertex == old @is_vertex }
-  claim never panics
-  claim terminates
-
-  var resume = 0
-  for first in 0..@chain.size() {
-    if first < resume or not @is_join(first) { continue }
-    (from, second) = (@next(first, :backward), @next(first, :forward))
-    if second == from or not @is_join(second) { continue }
-    to = @next(second, :forward)
-    if @stand_in(from, first, second, to) is some(index) {
-      @recut(from, index, to)
-      resume = to
-    }
-  }
-}
-
-// Returns a cell near the second or third of four vertices that could replace both.
-fn Cuts.stand_in(self, from: Size, first: Size, second: Size, to: Size) -> Size? {
-  require @chain.has_piece(from, to)
-  claim if result is some(index) { can_cut_at(@chain, @tolerance, from, index, to) }
-  claim never panics
-
-  (one, other) = (@chain.steps_between(from, first), @chain.steps_between(from, second))
-  for step in 1..@chain.steps_between(from, to) {
-    if min((step - one).abs(), (step - other).abs()) > merge_reach { continue }
-    index = @chain.onward(from, step)
-    if @fits_through(from, index, to) { return index }
-  }
-
-  none
-}
-
-fn Cuts.fits_through(self, from: Size, middle: Size, to: Size) -> Bool {
-  @chain.fits(from, middle, @tolerance) and @chain.fits(middle, to, @tolerance)
 }
