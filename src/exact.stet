@@ -1,7 +1,8 @@
-// Searches for the fewest segments that draw a chain exactly. It only proposes their ends, so a
-// slip here could cost vertices, but couldn't shift a cell.
+// Cuts a chain into as few pieces as it can find that are exactly segments. The search only
+// proposes their ends, so a slip in it could cost vertices, but couldn't shift a cell.
 
 import ./chain { Chain }
+import ./cuts { Cuts, every_step_fits, fits_whole, is_uncut }
 import ./grid { Cell, Connectivity }
 
 // How many ways of drawing the chain are followed at once. Few segments go on past a true vertex
@@ -11,9 +12,28 @@ const max_leaders = 8
 // How many of a loop's cells are tried as its first vertex.
 const max_starts = 4
 
+// Begins with every cell as a vertex, and drops those inside each piece that the search proposes.
+internal fn cut_exactly(chain: Chain) -> Cuts {
+  require chain.size() >= 2
+  claim result.chain == chain and result.tolerance == 0
+  claim if fits_whole(chain, 0) { is_uncut(chain, result.is_vertex) }
+  claim never panics
+  claim terminates
+
+  proof every_step_fits(chain)
+  var cuts = Cuts(chain, 0, List.filled(chain.size(), true))
+  if not chain.is_closed and cuts.drop_between(0, chain.size() - 1) { return cuts }
+
+  // The search works in floats, so a huge piece might not fit after all. Nothing need be done about
+  // that, since the piece then keeps all of its vertices, and still fits.
+  route = exact_route(chain)
+  for k in 1..route.size { _ = cuts.drop_between(route[k - 1], route[k]) }
+  cuts
+}
+
 // Returns the indexes of the vertices in the order that they're passed, so a loop's first comes
 // twice.
-internal fn exact_route(chain: Chain) -> List<Size> {
+fn exact_route(chain: Chain) -> List<Size> {
   require chain.size() >= 2
   claim never panics
   claim terminates

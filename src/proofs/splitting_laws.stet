@@ -1,6 +1,6 @@
 // What splitting keeps true.
 
-part of vertices
+part of splitting
 
 // Whether every piece up to a vertex fits, and there's none after it yet.
 spec fn fit_so_far(chain: Chain, is_vertex: [Bool], tolerance: Int, last: Int) -> Bool {
