@@ -53,7 +53,7 @@ internal fn Segment.first_dashed_cells(
   proved require position + count <= Int.max_value()
   claim result.remaining() == shown(dashes.counted_from(position, @drawn()[..count]), window)
 
-  span = if window is some(rect) { @span_in(count, rect) } else { Span { start: 0, end: count } }
+  span = @span_in(count, window)
   ahead = dashes.ahead_of(position + span.start)
   var solid = @cells_of(span)
   proof if window is some(rect) {

@@ -203,8 +203,5 @@ fn Polyline.cells_of(self, side: Int, window: Rect?) -> SegmentCells {
   claim result.remaining() == shown(@own_cells(side), window)
 
   count = @starts[side + 1] - @starts[side]
-  match window {
-    some(rect) => @segment(side).first_cells_in(count, rect)
-    none => @segment(side).first_cells(count)
-  }
+  @segment(side).first_cells(count, window)
 }

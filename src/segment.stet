@@ -45,34 +45,34 @@ pub fn Segment.cells(self) -> SegmentCells {
   @cells_of(Span { start: 0, end: @size() })
 }
 
-internal fn Segment.first_cells(self, count: Size) -> SegmentCells {
-  require count <= @size()
-  claim result.remaining() == @drawn()[..count]
-
-  @cells_of(Span { start: 0, end: count })
-}
-
 // Yields those of `cells()` that are in the rectangle. The others take almost no time.
 pub fn Segment.cells_in(self, rect: Rect) -> SegmentCells {
   claim result.remaining() == @drawn().filter(cell => rect.holds(cell))
   claim never panics
 
-  @first_cells_in(@size(), rect)
+  @first_cells(@size(), rect)
 }
 
-internal fn Segment.first_cells_in(self, count: Size, rect: Rect) -> SegmentCells {
+// Yields the first few cells, or just those of them that are in a window.
+internal fn Segment.first_cells(self, count: Size, window: Rect?) -> SegmentCells {
   require count <= @size()
-  claim result.remaining() == @drawn()[..count].filter(cell => rect.holds(cell))
+  claim result.remaining() == shown(@drawn()[..count], window)
 
-  @cells_of(@span_in(count, rect))
+  @cells_of(@span_in(count, window))
 }
 
-// Returns which of the first few cells are in the rectangle.
-fn Segment.span_in(self, count: Size, rect: Rect) -> Span {
+// Returns which of the first few cells are in a window. With none, that's all of them.
+fn Segment.span_in(self, count: Size, window: Rect?) -> Span {
   require count <= @size()
-  claim rect.shows_just(@drawn()[..count], result)
-  claim @drawn()[result.start..result.end] == @drawn()[..count].filter(cell => rect.holds(cell))
+  claim if window is some(rect) {
+    rect.shows_just(@drawn()[..count], result)
+  } else {
+    result == Span { start: 0, end: count }
+  }
 
+  claim @drawn()[result.start..result.end] == shown(@drawn()[..count], window)
+
+  rect = window else return Span { start: 0, end: count }
   heading = @from.offset_to(@to)
   span = visible_span(rect, heading, count, i => @cell(i))
   prove keeps_heading(@drawn(), heading) by { goes_one_way(self) }
