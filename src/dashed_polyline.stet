@@ -46,7 +46,7 @@ fn Polyline.dashed_cells_through(self, window: Rect?, dashes: Dashes) -> DashedP
   if @is_dashed_backward() {
     // A closed polyline's pattern begins one step past its last cell, which is at its first. So
     // that one is drawn even if it's in a gap when the pattern comes round to it again.
-    position = dashes.position_to_end_at(if @is_closed { @size() } else { @size() - 1 })
+    position = dashes.position_to_end_at(steps_along(@size(), @is_closed))
     proof backward_is_forward(dashes, @drawn(), @is_closed, position)
     proof joined_has_its_ends(@route(), @connectivity)
     is_shown = window is not some(rect) or rect.holds(@vertices[0])
@@ -79,7 +79,7 @@ fn Polyline.is_dashed_backward(self) -> Bool {
 
   // It ends where it starts, so it sets off toward the greater cell, as a circle does.
   spec (there, back) = (@drawn(), backward(@drawn(), @is_closed))
-  steps = if @is_closed { @size() } else { @size() - 1 }
+  steps = steps_along(@size(), @is_closed)
   for step in 1..min(@size(), max_compared_steps + 1) {
     invariant parting(there, back, step) == parting(there, back, 1)
 
@@ -96,15 +96,17 @@ fn Polyline.leaves_for_the_lesser_vertex(self) -> Bool {
   proved require @route().first() == @route().last()
   claim result == (setting_off(@route()) < 0)
 
-  var front = 0, back = if @is_closed { @vertices.size } else { @vertices.size - 1 }
+  // The sides from `front` up to `back` are still to be compared.
+  var front = 0, back = steps_along(@vertices.size, @is_closed)
   while front < back {
     invariant 0 <= front <= back + 1 <= @route().size
       and setting_off(@route()[front..back + 1]) == setting_off(@route())
     invariant front > back or @route()[front] == @route()[back]
     decreases back + 1 - front
 
-    (ahead, behind) = (@passed(front + 1), @passed(back - 1))
-    (front_repeats, back_repeats) = (ahead == @passed(front), behind == @passed(back))
+    (first, last) = (@segment(front), @segment(back - 1))
+    (ahead, behind) = (first.to, last.from)
+    (front_repeats, back_repeats) = (ahead == first.from, behind == last.to)
     if ahead != behind and not front_repeats and not back_repeats { return ahead.precedes(behind) }
 
     // Each end waits for the other to get past a repeated vertex.
@@ -113,13 +115,6 @@ fn Polyline.leaves_for_the_lesser_vertex(self) -> Bool {
   }
 
   false
-}
-
-// Returns the vertex that's reached after some sides. All of a closed one's lead back to its first.
-fn Polyline.passed(self, sides: Int) -> Cell {
-  require 0 <= sides <= @vertices.size, @vertices.size > 0
-
-  @vertices[if sides < @vertices.size { sides } else { 0 }]
 }
 
 pub type DashedPolylineCells {

@@ -3,7 +3,7 @@
 
 import ./chain { Chain }
 import ./cuts { Cuts, every_step_fits, fits_whole, is_uncut }
-import ./grid { Cell, Connectivity }
+import ./grid { Cell, Connectivity, steps_along }
 
 // How many ways of drawing the chain are followed at once. Few segments go on past a true vertex
 // and stay exact, so that vertex is nearly always among the furthest few ends.
@@ -75,7 +75,7 @@ fn route_from(chain: Chain, start: Size) -> List<Size> {
   claim never panics
   claim terminates
 
-  last = if chain.is_closed { chain.size() } else { chain.size() - 1 }
+  last = steps_along(chain.size(), chain.is_closed)
 
   // The vertex before each position. Until a longer segment is found, that's one step back.
   var previous = List.filled_by(last + 1, position => max(position - 1, 0))

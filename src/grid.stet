@@ -36,6 +36,14 @@ pub fn Connectivity.length(self, offset: Offset) -> Int {
 // Returns the fewest steps between two cells, which is 1 for neighbors.
 pub fn Connectivity.distance(self, from: Cell, to: Cell) -> Int { @length(from.offset_to(to)) }
 
+// Returns how many steps it takes to pass some cells in turn, and then, if they make a closed
+// shape, to come back to the first.
+internal fn steps_along(count: Int, is_closed: Bool) -> Int {
+  require count > 0
+
+  if is_closed { count } else { count - 1 }
+}
+
 // Neighbors share a side or, with eight of them, a corner.
 pub proof fn neighbors_touch(connectivity: Connectivity, a: Cell, b: Cell) {
   spec squared = (b.x - a.x) * (b.x - a.x) + (b.y - a.y) * (b.y - a.y)

@@ -8,7 +8,7 @@ import ./dashes {
   Dashes, is_picked_from, never_adds_or_moves_a_cell, no_gap_is_solid, pattern_carries_on,
   pattern_reverses,
 }
-import ./grid { Cell, Connectivity }
+import ./grid { Cell, Connectivity, steps_along }
 import ./segment {
   DashedSegmentCells, Segment, SegmentCells, is_a_shortest_path, joins_its_ends,
   segment_is_reversible,
