@@ -77,7 +77,7 @@ pub fn counted_off(cells: [Cell], dashes: Dashes) -> List<Cell> {
   kept
 }
 
-// Counts a polyline's cells off from the end, or the way round, that NOTES.md gives.
+// Counts a polyline's cells off from the end, or the way round, that README.md gives.
 pub fn dashed_polyline(shape: Polyline, dashes: Dashes) -> List<Cell> {
   cells = shape.cells().list()
   if cells.is_empty() { return [] }
@@ -91,6 +91,8 @@ pub fn dashed_polyline(shape: Polyline, dashes: Dashes) -> List<Cell> {
 
   route.dedup()
   way_back = way.reversed()
+
+  // Each way is compared at its first cell, and for 1,000 steps after that.
   (there, back) = (way.first_items(1001), way_back.first_items(1001))
   runs_forward = if there[0] != back[0] {
     there[0] < back[0]

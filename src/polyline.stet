@@ -1,6 +1,7 @@
 // The cells of segments that are joined end to end.
 
-part dashed_polyline, proofs/polyline_laws, proofs/dashed_polyline_laws
+part dashed_polyline, dash_rule, dash_direction
+part proofs/polyline_laws, proofs/dashed_polyline_laws
 
 import ./chain { is_linked, is_loop }
 import ./clip { Rect, shown }

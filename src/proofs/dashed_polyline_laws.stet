@@ -22,12 +22,12 @@ pub proof fn reversing_keeps_the_dashes(polyline: Polyline, dashes: Dashes) {
 }
 
 // It doesn't matter which vertices drew the cells, unless the cells read the same both ways for
-// 1,000 steps, or all the way.
+// all of the deciding steps, or all the way.
 pub proof fn same_cells_have_the_same_dashes(one: Polyline, other: Polyline, dashes: Dashes) {
   spec (there, back) = (one.drawn(), backward(one.drawn(), one.is_closed))
 
   require other.drawn() == there, other.is_closed == one.is_closed
-  require any step in 0..there.size { step <= 1000 and there[step] != back[step] }
+  require any step in 0..there.size { step <= deciding_steps and there[step] != back[step] }
 
   claim other.drawn_dashed(dashes) == one.drawn_dashed(dashes)
 
@@ -38,59 +38,19 @@ proof fn backward_twice(cells: [Cell], is_closed: Bool) {
   claim backward(backward(cells, is_closed), is_closed) == cells
 }
 
-// Whether the pattern runs from a polyline's end to its start.
-pub spec fn Polyline.runs_backward(self) -> Bool {
-  (there, back) = (@drawn(), backward(@drawn(), @is_closed))
-  if there.size == 0 { return false }
-  if there[0] != back[0] { return order(there[0], back[0]) > 0 }
-  by_cells = parting(there, back, 1)
-  if by_cells != 0 { by_cells < 0 } else { setting_off(@route()) < 0 }
-}
-
-// Compares two ways at the first cells that differ, from some step up to the 1,000th.
-pub spec fn parting(there: [Cell], back: [Cell], step: Int) -> Int {
-  decreases 1001 - step
-
-  if not (0 <= step <= 1000 and step < there.size and step < back.size) { return 0 }
-  if there[step] != back[step] {
-    order(there[step], back[step])
-  } else {
-    parting(there, back, step + 1)
-  }
-}
-
 proof fn parting_reverses(there: [Cell], back: [Cell], step: Int) {
   claim parting(back, there, step) == -parting(there, back, step)
-  decreases 1001 - step
+  decreases deciding_steps + 1 - step
 
-  if step <= 1000 { parting_reverses(there, back, step + 1) }
+  if step <= deciding_steps { parting_reverses(there, back, step + 1) }
 }
 
 proof fn parting_misses_nothing(there: [Cell], back: [Cell], step: Int) {
   require step >= 0, back.size == there.size, parting(there, back, step) == 0
-  claim every later in step..there.size { later > 1000 or there[later] == back[later] }
+  claim every later in step..there.size { later > deciding_steps or there[later] == back[later] }
   decreases there.size - step
 
-  if step <= 1000 and step < there.size { parting_misses_nothing(there, back, step + 1) }
-}
-
-// Compares how a route sets off from its start and from its end, at the first vertices that differ.
-pub spec fn setting_off(route: [Cell]) -> Int {
-  last = route.size - 1
-  if last < 2 { return 0 }
-  (front_repeats, back_repeats) = (route[1] == route[0], route[last - 1] == route[last])
-  if front_repeats and not back_repeats { return setting_off(route[1..]) }
-  if back_repeats and not front_repeats { return setting_off(route[..last]) }
-  if route[1] == route[last - 1] {
-    setting_off(route[1..last])
-  } else {
-    order(route[1], route[last - 1])
-  }
-}
-
-// Compares cells by x, and then by y.
-pub spec fn order(a: Cell, b: Cell) -> Int {
-  if a.x != b.x { a.x - b.x } else { a.y - b.y }
+  if step <= deciding_steps and step < there.size { parting_misses_nothing(there, back, step + 1) }
 }
 
 proof fn setting_off_reverses(route: [Cell]) {
