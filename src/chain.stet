@@ -15,6 +15,7 @@ import ./band { Band }
 import ./cuts {
   all_fit, fits_whole, is_between, is_cut, is_join, is_uncut, next_is_needed, none_is_spare,
 }
+import ./float_vector { FloatVector }
 import ./grid { Cell, Connectivity, Offset }
 import ./polyline { Polyline, joined, joined_has_its_ends, joined_is_linked }
 import ./segment { Segment, goes_one_way, joins_its_ends, segment_is_reversible }

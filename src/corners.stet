@@ -164,29 +164,22 @@ fn squared(chain: Chain, bend: Bend) -> Bend {
 // between them joins the arm that it's more in line with, so the outer cell is the corner.
 fn bend_over_step(chain: Chain, index: Size, arms: Arms) -> Bend {
   (from, to) = (chain.cell(index), chain.cell(index + 1))
-  step = from.offset_to(to)
-  behind = chain.cell(index - arms.behind).offset_to(from)
-  ahead = to.offset_to(chain.cell(index + 1 + arms.ahead))
-  if length_along(step, behind) < length_along(step, ahead) {
+  step = FloatVector.between(from, to)
+  behind = FloatVector.between(chain.cell(index - arms.behind), from)
+  ahead = FloatVector.between(to, chain.cell(index + 1 + arms.ahead))
+  if step.length_along(behind) < step.length_along(ahead) {
     bend_at(chain, index, Arms { ..arms, ahead: arms.ahead + 1 }, :step)
   } else {
     bend_at(chain, chain.wrapped(index + 1), Arms { ..arms, behind: arms.behind + 1 }, :step)
   }
 }
 
-// Returns how far a step goes in an arm's direction.
-fn length_along(step: Offset, arm: Offset) -> F64 {
-  (x, y) = as_floats(arm)
-  (F64(step.dx) * x + F64(step.dy) * y) / (x * x + y * y).sqrt()
-}
-
 fn bend_at(chain: Chain, index: Size, arms: Arms, joint: Joint) -> Bend {
   cell = chain.cell(index)
-  (ax, ay) = as_floats(chain.cell(index - arms.behind).offset_to(cell))
-  (bx, by) = as_floats(cell.offset_to(chain.cell(index + arms.ahead)))
-  turn = (ax * by - ay * bx).atan2(ax * bx + ay * by)
-  allowance = joint.smooth_turn
-  smooth = allowance / (ax * ax + ay * ay).sqrt() + allowance / (bx * bx + by * by).sqrt()
+  behind = FloatVector.between(chain.cell(index - arms.behind), cell)
+  ahead = FloatVector.between(cell, chain.cell(index + arms.ahead))
+  turn = behind.turn_to(ahead)
+  smooth = joint.smooth_turn / behind.length() + joint.smooth_turn / ahead.length()
   Bend {
     corner: Corner { index, turn },
     behind: arms.behind,
@@ -195,5 +188,3 @@ fn bend_at(chain: Chain, index: Size, arms: Arms, joint: Joint) -> Bend {
     excess: turn.abs() - smooth,
   }
 }
-
-fn as_floats(offset: Offset) -> (F64, F64) { (F64(offset.dx), F64(offset.dy)) }

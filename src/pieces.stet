@@ -121,14 +121,9 @@ internal fn Chain.sharpest_bend(self, from: Size, to: Size, limit: Size) -> Size
   var best = first, longest = 0.0
   for step in first..last + 1 {
     cell = @cells[@onward(from, step)]
-    detour = length(start, cell) + length(cell, end)
+    detour = FloatVector.between(start, cell).length() + FloatVector.between(cell, end).length()
     if detour > longest { (best, longest) = (step, detour) }
   }
 
   @onward(from, best)
-}
-
-fn length(from: Cell, to: Cell) -> F64 {
-  (dx, dy) = (F64(to.x - from.x), F64(to.y - from.y))
-  (dx * dx + dy * dy).sqrt()
 }

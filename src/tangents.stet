@@ -19,15 +19,16 @@ pub fn Chain.tangents(self) -> List<Tangent?> {
   if @size() == 1 { return [none] }
 
   runs = @runs()
-  var sums = List.filled(@size(), (0.0, 0.0))
+  zero = FloatVector { dx: 0.0, dy: 0.0 }
+  var sums = List.filled(@size(), zero)
   for run in runs {
-    direction = unit(F64(run.slope().dx), F64(run.slope().dy)) else panic("a slope isn't (0, 0)")
+    direction = unit(FloatVector(run.slope())) else panic("a slope isn't (0, 0)")
     for index in run.first..=run.last {
       // A run counts most at its middle, so the tangent turns gradually as runs come and go.
       weight = F64(min(index - run.first, run.last - index) + 1)
       edit sum = sums[@wrapped(index)]
-      sum.0 += weight * direction.dx
-      sum.1 += weight * direction.dy
+      sum.dx += weight * direction.dx
+      sum.dy += weight * direction.dy
     }
   }
 
@@ -36,11 +37,11 @@ pub fn Chain.tangents(self) -> List<Tangent?> {
   for run in runs {
     proof straight_is_under_a_lap(self, run.first, run.last)
     for end in [run.first, run.last] {
-      if is_retraced(self, end, run.size() - 1) { sums[@wrapped(end)] = (0.0, 0.0) }
+      if is_retraced(self, end, run.size() - 1) { sums[@wrapped(end)] = zero }
     }
   }
 
-  sums.map(((dx, dy)) => unit(dx, dy))
+  sums.map(sum => unit(sum))
 }
 
 // Whether the chain leaves an index by the same cells that it came by, for a number of steps.
@@ -53,7 +54,7 @@ fn is_retraced(chain: Chain, tip: Int, steps: Int) -> Bool {
   true
 }
 
-fn unit(dx: F64, dy: F64) -> Tangent? {
-  length = (dx * dx + dy * dy).sqrt()
-  if length == 0.0 { none } else { Tangent { dx: dx / length, dy: dy / length } }
+fn unit(vector: FloatVector) -> Tangent? {
+  length = vector.length()
+  if length == 0.0 { none } else { Tangent { dx: vector.dx / length, dy: vector.dy / length } }
 }
