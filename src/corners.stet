@@ -1,6 +1,8 @@
-// Estimates where a chain has corners. A cell's two arms are the longest straight runs that end and
-// start at it, and it's a corner if they meet at a sharper angle than a smooth curve would give. A
-// filled shape's vertex can fall between two cells, so the arms may also be a step apart.
+// Estimates where a chain has corners. A cell's two *arms* are the longest straight stretches that
+// end and start at it, and it's a corner if they meet at a sharper angle than a smooth curve would
+// give. A filled shape's vertex can fall between two cells, so the arms may also be a step apart.
+//
+// A *side* is part of the shape that the chain outlines. An arm can go a little past a side's end.
 
 part of chain
 
@@ -45,11 +47,10 @@ pub fn Chain.corners(self) -> List<Corner> {
       every i in 0..j { corners[i].index != corners[j].index }
     }
 
-    index = bend.corner.index
-    if marks[index] != :free or is_near_a_corner(self, marks, bend) { continue }
-    corners.push(bend.corner)
+    if marks[bend.index] != :free or is_near_a_corner(self, marks, bend) { continue }
+    corners.push(Corner { index: bend.index, turn: reported_turn(self, bend) })
     for near in bend.first_near()..=bend.last_near() { marks[@wrapped(near)] = :claimed }
-    marks[index] = :corner
+    marks[bend.index] = :corner
   }
 
   corners.sort_by(corner => corner.index)
@@ -66,19 +67,30 @@ fn is_near_a_corner(chain: Chain, marks: [Mark], bend: Bend) -> Bool {
   false
 }
 
-// A possible corner, with the steps in its arms, and how much of its turn no smooth curve explains.
-type Bend { corner: Corner, behind: Size, ahead: Size, joint: Joint, excess: F64 }
+// The number of steps in each of a cell's arms.
+type Arms { behind: Size, ahead: Size }
+
+// Whether a cell and its arms are all on the chain.
+spec fn has_arms(chain: Chain, index: Size, arms: Arms) -> Bool {
+  index < chain.size() and chain.reaches(index - arms.behind) and chain.reaches(index + arms.ahead)
+}
+
+// A possible corner, with the turn between its arms, and how much of that no smooth curve explains.
+type Bend { index: Size, arms: Arms, joint: Joint, turn: F64, excess: F64 }
 
 // The cells that are near a bend are those in the nearer half of each arm.
-fn Bend.first_near(self) -> Int { @corner.index - @behind / 2 }
-fn Bend.last_near(self) -> Int { @corner.index + @ahead / 2 }
+fn Bend.first_near(self) -> Int { @index - @arms.behind / 2 }
+fn Bend.last_near(self) -> Int { @index + @arms.ahead / 2 }
 
 // Whether the arms are a step apart and double back, by a turn of over 135°. That may be the end of
 // a narrow bar, so it gives way to any corners that the bar has.
-fn Bend.is_hairpin(self) -> Bool { @joint == :step and @corner.turn.abs().to_degrees() > 135.0 }
+fn Bend.is_hairpin(self) -> Bool { @joint == :step and @turn.abs().to_degrees() > 135.0 }
 
 fn sharp_bends(chain: Chain) -> List<Bend> {
-  claim every bend in result { has_bend(chain, bend) }
+  claim every bend in result {
+    has_arms(chain, bend.index, bend.arms) and bend.arms.behind > 0 and bend.arms.ahead > 0
+  }
+
   claim never panics
 
   var bends = List<Bend>()
@@ -86,7 +98,7 @@ fn sharp_bends(chain: Chain) -> List<Bend> {
   for index, arms in all {
     if arms.behind == 0 or arms.ahead == 0 { continue }
     bend = bend_at(chain, index, arms, :cell)
-    if bend.excess > 0.0 { bends.push(squared(chain, bend)) }
+    if bend.excess > 0.0 { bends.push(bend) }
 
     // A vertex may lie on the next step, if the arms before and after it both stop short of it.
     next = all[chain.wrapped(index + 1)]
@@ -99,27 +111,12 @@ fn sharp_bends(chain: Chain) -> List<Bend> {
   bends
 }
 
-type Arms { behind: Size, ahead: Size }
-
-// Whether arms stay on the chain, and in a loop, go less than once round it.
-spec fn has_arms(chain: Chain, index: Int, behind: Int, ahead: Int) -> Bool {
-  max(index, max(behind, ahead)) < chain.size()
-    and chain.reaches(index - behind)
-    and chain.reaches(index + ahead)
-}
-
-spec fn has_bend(chain: Chain, bend: Bend) -> Bool {
-  index = bend.corner.index
-  index < chain.size()
-    and bend.behind > 0
-    and bend.ahead > 0
-    and chain.reaches(index - bend.behind)
-    and chain.reaches(index + bend.ahead)
-}
-
 fn arm_steps(chain: Chain) -> List<Arms> {
   claim result.size == chain.size()
-  claim every index, arms in result { has_arms(chain, index, arms.behind, arms.ahead) }
+  claim every index, arms in result { has_arms(chain, index, arms) }
+
+  // In a loop, an arm goes less than once round.
+  claim every arms in result { max(arms.behind, arms.ahead) < chain.size() }
   claim never panics
 
   var all = List.filled(chain.size(), Arms { behind: 0, ahead: 0 })
@@ -133,31 +130,6 @@ fn arm_steps(chain: Chain) -> List<Arms> {
   }
 
   all
-}
-
-// A level or upright stretch that's any shorter than this isn't taken for a side.
-const min_square_side = 6
-
-// Without diagonal steps, an arm along a level or upright side is still straight one step round the
-// next corner, and that step tilts it. So a turn between two such sides is measured without it. The
-// excess is left alone, since the allowances for smooth curves are for whole arms.
-fn squared(chain: Chain, bend: Bend) -> Bend {
-  if chain.connectivity != :four or min(bend.behind, bend.ahead) < min_square_side { return bend }
-
-  index = bend.corner.index
-  sides = Arms {
-    behind: max(bend.behind - 1, min_square_side),
-    ahead: max(bend.ahead - 1, min_square_side),
-  }
-
-  (from, cell, to) =
-    (chain.cell(index - sides.behind), chain.cell(index), chain.cell(index + sides.ahead))
-  is_square = (from.y == cell.y and cell.x == to.x) or (from.x == cell.x and cell.y == to.y)
-  if is_square {
-    Bend { ..bend, corner: bend_at(chain, index, sides, :cell).corner }
-  } else {
-    bend
-  }
 }
 
 // Returns the bend between an arm that ends at an index and one that starts at the next. The step
@@ -175,16 +147,38 @@ fn bend_over_step(chain: Chain, index: Size, arms: Arms) -> Bend {
 }
 
 fn bend_at(chain: Chain, index: Size, arms: Arms, joint: Joint) -> Bend {
-  cell = chain.cell(index)
-  behind = FloatVector.between(chain.cell(index - arms.behind), cell)
-  ahead = FloatVector.between(cell, chain.cell(index + arms.ahead))
+  (behind, ahead) = arm_vectors(chain, index, arms)
   turn = behind.turn_to(ahead)
   smooth = joint.smooth_turn / behind.length() + joint.smooth_turn / ahead.length()
-  Bend {
-    corner: Corner { index, turn },
-    behind: arms.behind,
-    ahead: arms.ahead,
-    joint,
-    excess: turn.abs() - smooth,
+  Bend { index, arms, joint, turn, excess: turn.abs() - smooth }
+}
+
+// Returns the way along one arm to a cell, and the way on along the other.
+fn arm_vectors(chain: Chain, index: Size, arms: Arms) -> (FloatVector, FloatVector) {
+  cell = chain.cell(index)
+  (
+    FloatVector.between(chain.cell(index - arms.behind), cell),
+    FloatVector.between(cell, chain.cell(index + arms.ahead)),
+  )
+}
+
+// A level or upright stretch that's any shorter than this isn't taken for a side.
+const min_side_steps = 6
+
+// Returns the turn that a bend is given once it's been chosen as a corner.
+//
+// Without diagonal steps, an arm along a level or upright side is still straight one step round the
+// next corner, and that step tilts it. So a turn between two such sides is measured without it.
+// Corners are still chosen by their whole arms, which the allowances for smooth curves are for.
+fn reported_turn(chain: Chain, bend: Bend) -> F64 {
+  Arms { behind, ahead } = bend.arms
+  if chain.connectivity != :four or bend.joint != :cell or min(behind, ahead) < min_side_steps {
+    return bend.turn
   }
+
+  trimmed = Arms { behind: max(behind - 1, min_side_steps), ahead: max(ahead - 1, min_side_steps) }
+  (before, after) = arm_vectors(chain, bend.index, trimmed)
+  is_level_and_upright =
+    (before.dy == 0.0 and after.dx == 0.0) or (before.dx == 0.0 and after.dy == 0.0)
+  if is_level_and_upright { before.turn_to(after) } else { bend.turn }
 }
