@@ -3,7 +3,7 @@ import random
 import ./chain { Chain, Corner }
 import ./circle { Circle }
 import ./grid { Cell, Connectivity }
-import ./helpers { Near, cells_at, chain_of, outline, polyline }
+import ./helpers { Near, cells_at, cells_through, chain_of, outline }
 import ./model { narrowest_width }
 import ./traced { Rectangle, distance, polygon_outline, rounded, tilted_outline }
 
@@ -13,21 +13,21 @@ fn corner_cells(chain: Chain) -> List<Cell> {
 
 test "an L's outline has five corners that turn one way, and one that turns the other" {
   points = [(0, 0), (20, 0), (20, 8), (8, 8), (8, 20), (0, 20), (0, 0)]
-  chain = Chain.closed(polyline(points, :eight))
+  chain = Chain.closed(cells_through(points, :eight))
   expect corner_cells(chain) == cells_at(points[..6])
   expect chain.corners().map(corner => corner.turn / pi) == [0.5, 0.5, 0.5, -0.5, 0.5, 0.5]
 }
 
 test "a box's corners are right angles without diagonal steps too" {
   points = [(0, 0), (20, 0), (20, 6), (0, 6), (0, 0)]
-  chain = Chain.closed(polyline(points, :four), :four)
+  chain = Chain.closed(cells_through(points, :four), :four)
   expect corner_cells(chain) == cells_at(points[..4])
   expect chain.corners().map(corner => corner.turn / pi) == [0.5, 0.5, 0.5, 0.5]
 }
 
 test "so are those of stairs" {
   points = [(0, 0), (10, 0), (10, 10), (20, 10), (20, 20)]
-  chain = Chain.open(polyline(points, :four), :four)
+  chain = Chain.open(cells_through(points, :four), :four)
   expect corner_cells(chain) == cells_at(points[1..4])
   expect chain.corners().map(corner => corner.turn / pi) == [0.5, -0.5, 0.5]
 }
@@ -58,7 +58,7 @@ test "any corner between a level side and an upright one is exactly a right angl
   for is_closed in [true, false] {
     points = square_stroke(edit rng, is_closed)
     for connectivity in Connectivity.all {
-      chain = chain_of(polyline(points, connectivity), connectivity, is_closed)
+      chain = chain_of(cells_through(points, connectivity), connectivity, is_closed)
       for corner in chain.corners() {
         before = chain.cell(corner.index - 1).offset_to(chain.cell(corner.index))
         after = chain.cell(corner.index).offset_to(chain.cell(corner.index + 1))
@@ -76,31 +76,32 @@ test "sides that are only nearly level and upright aren't taken for a right angl
 }
 
 test "an open chain's ends aren't corners, but the tip of a spike is" {
-  expect Chain.open(polyline([(0, 0), (30, 11)], :eight)).corners().is_empty()
-  spike = Chain.open(polyline([(0, 0), (9, 0), (0, 0)], :eight)).corners()
+  expect Chain.open(cells_through([(0, 0), (30, 11)], :eight)).corners().is_empty()
+  spike = Chain.open(cells_through([(0, 0), (9, 0), (0, 0)], :eight)).corners()
   expect spike.map(corner => (corner.index, corner.turn.abs())) == [(9, pi)]
 }
 
 test "a bump of one cell isn't a corner" {
   connectivity = each(Connectivity.all)
-  cells = polyline([(0, 0), (20, 0), (21, 1), (22, 0), (40, 0)], connectivity)
+  cells = cells_through([(0, 0), (20, 0), (21, 1), (22, 0), (40, 0)], connectivity)
   expect Chain.open(cells, connectivity).corners().is_empty()
 }
 
 test "a square needs sides of six steps" {
   for side in 1..=12 {
-    square = Chain.closed(polyline([(0, 0), (side, 0), (side, side), (0, side), (0, 0)], :eight))
+    square =
+      Chain.closed(cells_through([(0, 0), (side, 0), (side, side), (0, side), (0, 0)], :eight))
     expect square.corners().size == if side >= 6 { 4 } else { 0 }
   }
 }
 
 test "a stair of 6 steps has corners only with diagonal steps, and one of 7 has them either way" {
   short = [(0, 0), (6, 0), (6, 6), (12, 6)]
-  expect corner_cells(Chain.open(polyline(short, :eight))) == [Cell(6, 0), Cell(6, 6)]
-  expect Chain.open(polyline(short, :four), :four).corners().is_empty()
+  expect corner_cells(Chain.open(cells_through(short, :eight))) == [Cell(6, 0), Cell(6, 6)]
+  expect Chain.open(cells_through(short, :four), :four).corners().is_empty()
 
   connectivity = each(Connectivity.all)
-  long = Chain.open(polyline([(0, 0), (7, 0), (7, 7), (14, 7)], connectivity), connectivity)
+  long = Chain.open(cells_through([(0, 0), (7, 0), (7, 7), (14, 7)], connectivity), connectivity)
   expect corner_cells(long) == [Cell(7, 0), Cell(7, 7)]
   expect long.corners().map(corner => corner.turn / pi) == [0.5, -0.5]
 }
@@ -108,29 +109,30 @@ test "a stair of 6 steps has corners only with diagonal steps, and one of 7 has 
 test "half of a right angle is a corner with sides of 12 steps, and not with 8" {
   connectivity = each(Connectivity.all)
   (side, count) = each((8, 0), (12, 1))
-  cells = polyline([(-side, 0), (0, 0), (side, side)], connectivity)
+  cells = cells_through([(-side, 0), (0, 0), (side, side)], connectivity)
   expect Chain.open(cells, connectivity).corners().size == count
 }
 
 test "a narrow bar has two corners at each end" {
   for length in 6..=30 {
     points = [(0, 0), (3, 0), (3, length), (0, length), (0, 0)]
-    expect corner_cells(Chain.closed(polyline(points, :four), :four)) == cells_at(points[..4])
+    expect corner_cells(Chain.closed(cells_through(points, :four), :four)) == cells_at(points[..4])
   }
 }
 
 test "with diagonal steps, a bar that's four cells thick needs to be 29 long for that" {
   for length in 6..=60 {
     points = [(0, 0), (3, 0), (3, length - 1), (0, length - 1), (0, 0)]
-    expect corner_cells(Chain.closed(polyline(points, :eight)))
+    expect corner_cells(Chain.closed(cells_through(points, :eight)))
       == cells_at(points[..if length >= 29 { 4 } else { 0 }])
   }
 }
 
 test "a level bar that's three cells thick has a corner at each end only without diagonal steps" {
   points = [(0, 0), (200, 0), (200, 2), (0, 2), (0, 0)]
-  expect Chain.closed(polyline(points, :eight)).corners().is_empty()
-  expect corner_cells(Chain.closed(polyline(points, :four), :four)) == [Cell(200, 1), Cell(0, 1)]
+  expect Chain.closed(cells_through(points, :eight)).corners().is_empty()
+  expect corner_cells(Chain.closed(cells_through(points, :four), :four))
+    == [Cell(200, 1), Cell(0, 1)]
 }
 
 test "a circle has no corners" {
@@ -150,7 +152,7 @@ test "a polygon has a corner within a cell of each vertex, however it's turned" 
       (rounded(40.0 * angle.cos()), rounded(40.0 * angle.sin()))
     })
 
-    chain = Chain.closed(polyline(points + [points[0]], connectivity), connectivity)
+    chain = Chain.closed(cells_through(points + [points[0]], connectivity), connectivity)
     found = corner_cells(chain)
     expect found.size == sides
     for (x, y) in points {
@@ -162,7 +164,7 @@ test "a polygon has a corner within a cell of each vertex, however it's turned" 
 }
 
 test "any chain's corners are in order" (points: [(Near, Near); 5], connectivity: Connectivity) {
-  cells = polyline(List.filled_by(6, i => (points[i % 5].0, points[i % 5].1)), connectivity)
+  cells = cells_through(List.filled_by(6, i => (points[i % 5].0, points[i % 5].1)), connectivity)
   chain = if each(true, false) {
     Chain.closed(cells, connectivity)
   } else {
@@ -391,7 +393,7 @@ fn image(cell: Cell, symmetry: Int) -> Cell {
 // of a degree. That has to hold however the stroke is turned or mirrored, and from either end.
 fn expect_exactly(points: [(Int, Int)], connectivity: Connectivity, expected: [(Int, Int, F64)]) {
   for symmetry in 0..8 {
-    cells = polyline(points, connectivity).map(cell => image(cell, symmetry))
+    cells = cells_through(points, connectivity).map(cell => image(cell, symmetry))
     for is_forward in [true, false] {
       chain = Chain.open(if is_forward { cells } else { cells.reversed() }, connectivity)
       sign = if is_forward == (symmetry < 4) { 1.0 } else { -1.0 }
@@ -427,7 +429,7 @@ test "a bar that's two cells thick has one corner at each end, wherever its loop
   way = each(1, -1)
   for length in [5, 6, 7, 8, 12, 30, 100] {
     points = [(0, 0), (length, 0), (length, 1), (0, 1), (0, 0)]
-    bar = Chain.closed(polyline(points, connectivity), connectivity)
+    bar = Chain.closed(cells_through(points, connectivity), connectivity)
     for start in 0..bar.size() {
       cells = List.filled_by(bar.size(), i => image(bar.cell(start + way * i), start % 8))
       corners = Chain.closed(cells, connectivity).corners()
@@ -495,7 +497,7 @@ test "no corner of a scribble is within half of another's side, even across a lo
   var rng = random.new(seed)
   points: List<(Int, Int)> = List.filled_by(12, _ => (rng.below(25), rng.below(25)))
   for connectivity in Connectivity.all {
-    cells = polyline(points + [points[0]], connectivity)
+    cells = cells_through(points + [points[0]], connectivity)
     for chain in [Chain.open(cells, connectivity), Chain.closed(cells, connectivity)] {
       indexes = chain.corners().map(corner => Int(corner.index))
       for index in indexes {

@@ -3,7 +3,7 @@ import random
 import ./chain { Chain, NegativeTolerance }
 import ./circle { Circle }
 import ./grid { Cell, Connectivity }
-import ./helpers { cells_at, chain_of, highest, lowest, polyline, scribble }
+import ./helpers { cells_at, cells_through, chain_of, highest, lowest, scribble }
 import ./model { can_walk_together, piece_fits }
 import ./segment { Segment }
 import ./traced { Rectangle, Wander, distance, polygon_outline, tilted_outline }
@@ -16,7 +16,7 @@ test "one straight run can need three vertices" {
 }
 
 test "a stroke that goes back along itself keeps its turns, unless it could have waited" {
-  chain = Chain.open(polyline([(0, 0), (10, 0), (4, 0), (14, 0)], :eight))
+  chain = Chain.open(cells_through([(0, 0), (10, 0), (4, 0), (14, 0)], :eight))
   expect chain.size() == 27
   expect chain.fit(0).indexes == [0, 10, 16, 26]
   expect chain.fit(2).indexes.size == 4
@@ -54,12 +54,12 @@ test "a straight run from inside a segment needs more than its ends at tolerance
 
 test "a drawn triangle has three vertices at tolerance 0" {
   connectivity = each(Connectivity.all)
-  cells = polyline([(136, 905), (252, 228), (246, 134), (136, 905)], connectivity)
+  cells = cells_through([(136, 905), (252, 228), (246, 134), (136, 905)], connectivity)
   expect Chain.closed(cells, connectivity).fit(0).indexes.size == 3
 }
 
 test "a drawn stroke of three sides has four vertices at tolerance 0" {
-  cells = polyline([(169, 9), (164, 68), (194, 197), (99, 70)], :eight)
+  cells = cells_through([(169, 9), (164, 68), (194, 197), (99, 70)], :eight)
   expect Chain.open(cells).fit(0).indexes.size == 4
 }
 
@@ -71,7 +71,7 @@ test "at least 95 in 100 drawn polylines are fitted exactly with no more vertice
     var misses = 0
     for _ in 0..100 {
       points: List<(Int, Int)> = List.filled_by(count, _ => (rng.below(1000), rng.below(1000)))
-      cells = polyline(if is_closed { points + [points[0]] } else { points }, connectivity)
+      cells = cells_through(if is_closed { points + [points[0]] } else { points }, connectivity)
       if chain_of(cells, connectivity, is_closed).fit(0).indexes.size > count { misses += 1 }
     }
 
@@ -163,7 +163,7 @@ test "so does a drawn polygon at tolerance 0, though a few cells could do for ea
 ) {
   var rng = random.new(seed)
   points: List<(Int, Int)> = List.filled_by(3 + rng.below(4), _ => (rng.below(40), rng.below(40)))
-  chain = Chain.closed(polyline(points + [points[0]], connectivity), connectivity)
+  chain = Chain.closed(cells_through(points + [points[0]], connectivity), connectivity)
   expect_fit(chain, 0)
   expect_same_from_any_start(chain, 0)
 }
@@ -189,7 +189,7 @@ test "so does a chain that repeats itself, or all but does" (seed: Int) {
   (connectivity, kinds) = (Connectivity.all[rng.below(2)], 1 + rng.below(3))
   for _ in 0..2 + rng.below(6) { points.extend(petals[rng.below(kinds)]) }
   for is_closed in [true, false] {
-    chain = chain_of(polyline(points, connectivity), connectivity, is_closed)
+    chain = chain_of(cells_through(points, connectivity), connectivity, is_closed)
     for tolerance in [1, 2] {
       expect_fit(chain, tolerance)
       expect_same_from_any_start(chain, tolerance)
@@ -211,7 +211,7 @@ test "a tilted square has the same four vertices from each of its 108 starts" {
 }
 
 test "a box with bumps has four vertices at tolerance 2, and every bump at 0" {
-  box = polyline([(0, 0), (60, 0), (60, 40), (0, 40), (0, 0)], :eight)
+  box = cells_through([(0, 0), (60, 0), (60, 40), (0, 40), (0, 0)], :eight)
   chain = Chain.closed(box.map(cell => {
     is_bump = cell.x % 5 == 0 and 5 <= cell.x <= 55
     if is_bump {

@@ -55,7 +55,7 @@ pub fn patterns() -> List<Dashes> {
 }
 
 // Returns the cells of the segments that join some points, one after another.
-pub fn polyline(points: [(Int, Int)], connectivity: Connectivity) -> List<Cell> {
+pub fn cells_through(points: [(Int, Int)], connectivity: Connectivity) -> List<Cell> {
   vertices = cells_at(points)
   var cells = copy vertices.first_items(1)
   for i in 1..vertices.size {
@@ -107,5 +107,5 @@ pub fn scribble(edit rng: random.Rng, most_sides: Int) -> Chain {
   }
 
   if is_closed { points.push((0, 0)) }
-  chain_of(polyline(points, connectivity), connectivity, is_closed)
+  chain_of(cells_through(points, connectivity), connectivity, is_closed)
 }

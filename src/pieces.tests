@@ -1,6 +1,6 @@
 import random
 import ./chain { Chain }
-import ./helpers { cells_at, polyline, scribble }
+import ./helpers { cells_at, cells_through, scribble }
 import ./model { piece_fits }
 
 test "a straight run needn't be the segment between its ends" {
@@ -9,7 +9,7 @@ test "a straight run needn't be the segment between its ends" {
 }
 
 test "a piece that goes back along its segment needs half of that as its tolerance" {
-  chain = Chain.open(polyline([(0, 0), (10, 0), (4, 0), (14, 0)], :eight))
+  chain = Chain.open(cells_through([(0, 0), (10, 0), (4, 0), (14, 0)], :eight))
   expect not chain.fits(0, 26, 2) and chain.fits(0, 26, 3)
 }
 

@@ -1,5 +1,5 @@
 import ./chain { Chain }
-import ./helpers { cells_at, highest, lowest, only_inside, polyline }
+import ./helpers { cells_at, cells_through, highest, lowest, only_inside }
 
 const hook = Polyline.open(cells_at([(0, 0), (5, 2), (5, 2), (5, 4)]))
 
@@ -33,8 +33,8 @@ type Close = Int where -4 <= it <= 4
 
 // Returns the cells by the rule's own words.
 fn joined(points: [(Int, Int)], connectivity: Connectivity, is_closed: Bool) -> List<Cell> {
-  if not is_closed { return polyline(points, connectivity) }
-  var cells = polyline(points + points.first_items(1), connectivity)
+  if not is_closed { return cells_through(points, connectivity) }
+  var cells = cells_through(points + points.first_items(1), connectivity)
   if cells.size > 1 { _ = cells.pop() }
   cells
 }

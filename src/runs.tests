@@ -1,26 +1,26 @@
 import ./chain { Chain }
 import ./circle { Circle }
 import ./grid { Cell, Connectivity, Offset }
-import ./helpers { Near, are_neighbors, cells_at, highest, lowest, polyline, square }
+import ./helpers { Near, are_neighbors, cells_at, cells_through, highest, lowest, square }
 import ./model { narrowest_width }
 import ./segment { Segment }
 
 fn ends(chain: Chain) -> List<(Int, Int)> { chain.runs().map(run => (run.first, run.last)) }
 
 test "runs overlap around a gentle bend" {
-  chain = Chain.open(polyline([(0, 0), (5, 0), (10, 5)], :eight))
+  chain = Chain.open(cells_through([(0, 0), (5, 0), (10, 5)], :eight))
   expect ends(chain) == [(0, 6), (4, 10)]
   expect chain.runs().map(run => run.slope()) == [Offset { dx: 6, dy: 1 }, Offset { dx: 6, dy: 5 }]
 }
 
 test "a chain that turns back has a run each way" {
-  chain = Chain.open(polyline([(0, 0), (3, 0), (0, 0)], each(Connectivity.all)))
+  chain = Chain.open(cells_through([(0, 0), (3, 0), (0, 0)], each(Connectivity.all)))
   expect ends(chain) == [(0, 3), (3, 6)]
   expect chain.runs().map(run => run.slope()) == [Offset { dx: 1, dy: 0 }, Offset { dx: -1, dy: 0 }]
 }
 
 test "a closed chain's run can pass its end" {
-  outline = polyline([(2, 0), (4, 0), (4, 4), (0, 4), (0, 0), (2, 0)], :eight)
+  outline = cells_through([(2, 0), (4, 0), (4, 4), (0, 4), (0, 0), (2, 0)], :eight)
   expect ends(Chain.closed(outline)) == [(2, 6), (6, 10), (10, 14), (14, 18)]
 }
 
@@ -100,7 +100,7 @@ test "the runs of every short walk are the model's" {
 
 test "so are a polygon's" (points: [(Near, Near); 5], connectivity: Connectivity) {
   vertices: List<(Int, Int)> = List.filled_by(6, i => (points[i % 5].0, points[i % 5].1))
-  cells = polyline(vertices, connectivity)
+  cells = cells_through(vertices, connectivity)
   check_runs(Chain.open(cells, connectivity))
   check_runs(Chain.closed(cells, connectivity))
 }

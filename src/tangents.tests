@@ -2,7 +2,7 @@ import math { pi }
 import ./chain { Chain, Tangent }
 import ./circle { Circle }
 import ./grid { Cell, Connectivity }
-import ./helpers { Near, polyline }
+import ./helpers { Near, cells_through }
 import ./segment { Segment }
 
 // Returns the angle between a tangent and a vector, in degrees.
@@ -33,7 +33,8 @@ test "a circle's tangents get closer to the true ones as it grows" {
 }
 
 test "at a rectangle's corner, the tangent is halfway between the sides" {
-  tangents = Chain.closed(polyline([(0, 0), (20, 0), (20, 4), (0, 4), (0, 0)], :eight)).tangents()
+  tangents =
+    Chain.closed(cells_through([(0, 0), (20, 0), (20, 4), (0, 4), (0, 0)], :eight)).tangents()
   expect tangents[0]?.angle() == -pi / 4.0
   expect tangents[1] == Tangent { dx: 1.0, dy: 0.0 }
   expect tangents[20]?.angle() == pi / 4.0
@@ -44,12 +45,13 @@ test "there's no tangent where there's no direction" {
   expect Chain.open([Cell(0, 0)]).tangents() == [none]
   expect Chain.closed([Cell(0, 0)]).tangents() == [none]
   expect Chain.closed([Cell(0, 0), Cell(1, 0)]).tangents() == [none, none]
-  spike = Chain.open(polyline([(0, 0), (3, 0), (2, 0)], :eight))
+  spike = Chain.open(cells_through([(0, 0), (3, 0), (2, 0)], :eight))
   expect spike.tangents().map(tangent => tangent?.dx) == [1.0, 1.0, 1.0, none, -1.0]
 }
 
 test "nor is there one at the tip of a sloping stroke that goes part of the way back" {
-  cells = polyline([(0, 0), (10, 3)], :eight) + [Cell(9, 3), Cell(8, 2), Cell(7, 2), Cell(6, 2)]
+  cells =
+    cells_through([(0, 0), (10, 3)], :eight) + [Cell(9, 3), Cell(8, 2), Cell(7, 2), Cell(6, 2)]
   expect cells[6..10].reversed() == cells[11..]
   expect Chain.open(cells).tangents()[10] is none
 }
@@ -58,7 +60,7 @@ test "going back over any stroke leaves its tip with no tangent, and changes no 
   points: [(Near, Near); 3],
   connectivity: Connectivity,
 ) {
-  out = polyline(List.filled_by(3, i => (points[i].0, points[i].1)), connectivity)
+  out = cells_through(List.filled_by(3, i => (points[i].0, points[i].1)), connectivity)
   tip = out.size - 1
   way_out = Chain.open(out, connectivity).tangents()
   for steps in 1..=tip {
@@ -75,11 +77,11 @@ test "going back over any stroke leaves its tip with no tangent, and changes no 
 
 test "a loop has none at such a tip either, wherever it starts" {
   way = each(1, -1)
-  out = polyline([(0, 0), (10, 3)], :eight)
+  out = cells_through([(0, 0), (10, 3)], :eight)
   for steps in 1..=8 {
     // The loop leaves the stroke at too sharp an angle for a run to follow.
     fork = out[10 - steps]
-    home = polyline([(fork.x, fork.y), (fork.x, 10), (0, 10), (0, 0)], :eight)
+    home = cells_through([(fork.x, fork.y), (fork.x, 10), (0, 10), (0, 0)], :eight)
     ring = Chain.closed(out + out[10 - steps..10].reversed() + home[1..])
     for start in 0..ring.size() {
       chain = Chain.closed(List.filled_by(ring.size(), i => ring.cell(start + way * i)))
@@ -94,13 +96,13 @@ test "but one step is a direction, and so is a turn that's not quite all the way
   up = Tangent { dx: 0.0, dy: 1.0 }
   expect Chain.open([Cell(0, 0), Cell(0, 1)]).tangents() == [up, up]
 
-  spike = Chain.open(polyline([(0, 0), (100, 0), (0, 1)], :eight))
+  spike = Chain.open(cells_through([(0, 0), (100, 0), (0, 1)], :eight))
   expect error(spike.tangents()[100], 0, 1) < 1.0
 }
 
 // The stroke crosses its tip toward greater x.
 test "the tangent at a needle-sharp tip points across it, and may have the wrong sign" {
-  needle = Chain.open(polyline([(1, 8), (0, 0), (4, 23)], :eight))
+  needle = Chain.open(cells_through([(1, 8), (0, 0), (4, 23)], :eight))
   tangent = needle.tangents()[8] else panic("there's no tangent")
   expect needle.cell(8) == Cell(0, 0)
   expect tangent.dx.to_fixed(2) == "-0.98" and tangent.dy.to_fixed(2) == "0.18"
@@ -111,7 +113,7 @@ test "a loop has the same tangents wherever it starts" (
   connectivity: Connectivity,
   start: u8,
 ) {
-  cells = polyline(List.filled_by(6, i => (points[i % 5].0, points[i % 5].1)), connectivity)
+  cells = cells_through(List.filled_by(6, i => (points[i % 5].0, points[i % 5].1)), connectivity)
   ring = Chain.closed(cells, connectivity)
   tangents = ring.tangents()
   shifted = Chain.closed(List.filled_by(ring.size(), i => ring.cell(i + start)), connectivity)
@@ -128,7 +130,7 @@ test "a chain has opposite tangents backward" (
   points: [(Near, Near); 5],
   connectivity: Connectivity,
 ) {
-  cells = polyline(List.filled_by(5, i => (points[i].0, points[i].1)), connectivity)
+  cells = cells_through(List.filled_by(5, i => (points[i].0, points[i].1)), connectivity)
   backward = Chain.open(cells.reversed(), connectivity).tangents().reversed()
   for i, tangent in Chain.open(cells, connectivity).tangents() {
     expect (tangent is none) == (backward[i] is none)
