@@ -3,7 +3,7 @@ import random
 import ./chain { Chain, Corner }
 import ./circle { Circle }
 import ./grid { Cell, Connectivity }
-import ./helpers { Near, cells_at, cells_through, chain_of, outline }
+import ./helpers { Near, cells_at, cells_from, cells_through, chain_of, outline }
 import ./model { narrowest_width }
 import ./traced { Rectangle, distance, polygon_outline, rounded, tilted_outline }
 
@@ -165,12 +165,7 @@ test "a polygon has a corner within a cell of each vertex, however it's turned" 
 
 test "any chain's corners are in order" (points: [(Near, Near); 5], connectivity: Connectivity) {
   cells = cells_through(List.filled_by(6, i => (points[i % 5].0, points[i % 5].1)), connectivity)
-  chain = if each(true, false) {
-    Chain.closed(cells, connectivity)
-  } else {
-    Chain.open(cells, connectivity)
-  }
-
+  chain = chain_of(cells, connectivity, each(true, false))
   var previous = -1
   for corner in chain.corners() {
     expect previous < corner.index < chain.size() and 0.0 < corner.turn.abs() <= pi
@@ -204,10 +199,10 @@ test "a tilted square's outline has four corners, whichever way it goes" {
 }
 
 test "a tilted rectangle's outline has four corners, wherever it starts" {
-  cells = tilted_outline(3, 2, 75, 50)
-  expect cells.size == 114
-  for start in 0..cells.size {
-    chain = Chain.closed(List.filled_by(cells.size, i => cells[(start + i) % cells.size]))
+  ring = Chain.closed(tilted_outline(3, 2, 75, 50))
+  expect ring.size() == 114
+  for start in 0..ring.size() {
+    chain = Chain.closed(cells_from(ring, start))
     expect_corners(chain, [(25.0, 0.0), (9.6, 23.1), (-25.0, 0.0), (-9.6, -23.1)], 90.0)
   }
 }
@@ -284,7 +279,7 @@ fn expect_right_angles(rectangle: Rectangle, connectivity: Connectivity, start: 
   ring = Chain.closed(polygon_outline(vertices, connectivity), connectivity)
   for way in [1, -1] {
     degrees = 90.0 * F64(way)
-    cells = List.filled_by(ring.size(), i => ring.cell(start + way * i))
+    cells = cells_from(ring, start, way)
     expect_corners(Chain.closed(cells, connectivity), vertices, degrees, reach_of(rectangle))
 
     for vertex in vertices {
@@ -431,7 +426,7 @@ test "a bar that's two cells thick has one corner at each end, wherever its loop
     points = [(0, 0), (length, 0), (length, 1), (0, 1), (0, 0)]
     bar = Chain.closed(cells_through(points, connectivity), connectivity)
     for start in 0..bar.size() {
-      cells = List.filled_by(bar.size(), i => image(bar.cell(start + way * i), start % 8))
+      cells = cells_from(bar, start, way).map(cell => image(cell, start % 8))
       corners = Chain.closed(cells, connectivity).corners()
       expect corners.map(corner => Int(bar.cell(start + way * corner.index).x)).sorted()
         == [0, length]

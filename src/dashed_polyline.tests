@@ -2,7 +2,7 @@ import ./circle { Circle }
 import ./clip { Rect }
 import ./dashes { Dashes }
 import ./grid { Cell, Connectivity }
-import ./helpers { Near, cells_at, highest, lowest, only_inside, patterns }
+import ./helpers { Near, cells_at, far, highest, lowest, only_inside, patterns, strip }
 import ./model { dashed_polyline }
 import ./polyline { Polyline }
 import ./segment { Segment }
@@ -83,7 +83,6 @@ test "if the same cell is on both sides of the first, the next two decide" {
 }
 
 test "two ways that are the same for a billion steps aren't followed" {
-  far = 2_000_000_000
   sliver = Polyline.closed(cells_at([(0, 0), (far, 1), (far, 0)]))
   expect sliver.dashed_cells_in(Dashes(2, 3), Rect(Cell(0, 0), Cell(6, 0))).list()
     == cells_at([(0, 0), (1, 0), (5, 0), (6, 0), (6, 0), (5, 0), (1, 0)])
@@ -146,8 +145,6 @@ test "a polyline has the same dashes with every cell as a vertex, unless it retr
 }
 
 test "a polyline of billions of cells isn't listed to find a few dashes" {
-  far = 2_000_000_000
-  strip = Polyline.closed(cells_at([(-far, 0), (far, 0), (far, 1), (-far, 1)]))
   window = Rect(Cell(0, 0), Cell(4, 1))
   expected = cells_at([(0, 0), (1, 0), (4, 0), (4, 1), (1, 1), (0, 1)])
   expect strip.dashed_cells_in(Dashes(2, 2), window).list() == expected

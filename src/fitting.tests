@@ -3,7 +3,7 @@ import random
 import ./chain { Chain, NegativeTolerance }
 import ./circle { Circle }
 import ./grid { Cell, Connectivity }
-import ./helpers { cells_at, cells_through, chain_of, highest, lowest, scribble }
+import ./helpers { cells_at, cells_from, cells_through, chain_of, highest, lowest, scribble }
 import ./model { can_walk_together, piece_fits }
 import ./segment { Segment }
 import ./traced { Rectangle, Wander, distance, polygon_outline, tilted_outline }
@@ -102,7 +102,7 @@ fn expect_fit(chain: Chain, tolerance: Int) {
     }
   }
 
-  var ours = List.filled_by(chain.size(), i => chain.cell(indexes[0] + i))
+  var ours = cells_from(chain, indexes[0])
   var drawn = shape.cells().list()
   if tolerance == 0 { expect drawn == ours }
   if chain.is_closed {
@@ -144,7 +144,7 @@ fn vertex_set(chain: Chain, tolerance: Int) -> Set<Cell> {
 fn expect_same_from_any_start(chain: Chain, tolerance: Int) {
   expected = vertex_set(chain, tolerance)
   for start in 0..if chain.is_closed { chain.size() } else { 1 } {
-    cells = List.filled_by(chain.size(), i => chain.cell(start + i))
+    cells = cells_from(chain, start)
     for order in [cells, cells.reversed()] {
       expect vertex_set(chain_of(order, chain.connectivity, chain.is_closed), tolerance) == expected
     }
@@ -224,7 +224,7 @@ test "a box with bumps has four vertices at tolerance 2, and every bump at 0" {
   expect chain.size() == 200
   expect_four_vertices(chain, [(0.0, 0.0), (60.0, 0.0), (60.0, 40.0), (0.0, 40.0)])
   exact = chain.fit(0)
-  expect exact.polyline.cells().list() == List.filled_by(200, i => chain.cell(exact.indexes[0] + i))
+  expect exact.polyline.cells().list() == cells_from(chain, exact.indexes[0])
 }
 
 // Half of these are all but upright or diagonal, where a side's cells say least about its corners.

@@ -5,12 +5,18 @@ import ./chain { Chain }
 import ./clip { Rect }
 import ./dashes { Dashes }
 import ./grid { Cell, Connectivity, max_coordinate, min_coordinate }
+import ./polyline { Polyline }
 import ./segment { Segment }
 
 pub const lowest = Cell(min_coordinate, min_coordinate)
 pub const highest = Cell(max_coordinate, max_coordinate)
 
 pub fn cells_at(points: [(Int, Int)]) -> List<Cell> { points.map(((x, y)) => Cell(x, y)) }
+
+pub const far = 2_000_000_000
+
+// A polyline with far too many cells to list.
+pub const strip = Polyline.closed(cells_at([(-far, 0), (far, 0), (far, 1), (-far, 1)]))
 
 // Returns every cell that's at most `reach` from the origin in both x and y.
 pub fn square(reach: Int) -> List<Cell> {
@@ -91,6 +97,11 @@ pub fn outline(connectivity: Connectivity, is_filled: fn(Int, Int) -> Bool) -> L
 
 pub fn chain_of(cells: [Cell], connectivity: Connectivity, is_closed: Bool) -> Chain {
   if is_closed { Chain.closed(cells, connectivity) } else { Chain.open(cells, connectivity) }
+}
+
+// Returns all of a loop's cells, begun at another index. If `way` is -1, they go the other way.
+pub fn cells_from(ring: Chain, start: Int, way: Int = 1) -> List<Cell> {
+  List.filled_by(ring.size(), i => ring.cell(start + way * i))
 }
 
 // Returns a chain of up to `most_sides` strokes. They're tiny in some chains and long in others,

@@ -1,5 +1,6 @@
-import ./chain { Chain }
-import ./helpers { cells_at, cells_through, highest, lowest, only_inside }
+import ./helpers {
+  cells_at, cells_from, cells_through, chain_of, highest, lowest, only_inside, strip,
+}
 
 const hook = Polyline.open(cells_at([(0, 0), (5, 2), (5, 2), (5, 4)]))
 
@@ -50,16 +51,11 @@ test "any polyline is its sides' cells, makes a chain, and is the same backward"
   expect shape.cells().list() == cells
   expect List.filled_by(shape.size(), i => shape.cell(i)) == cells
 
-  chain = if is_closed {
-    Chain.closed(cells, connectivity)
-  } else {
-    Chain.open(cells, connectivity)
-  }
-
+  chain = chain_of(cells, connectivity, is_closed)
   expect chain.cells == cells
 
   last = if is_closed { 0 } else { cells.size - 1 }
-  expect shape.reversed().cells().list() == List.filled_by(cells.size, i => chain.cell(last - i))
+  expect shape.reversed().cells().list() == cells_from(chain, last, -1)
   expect shape.reversed().reversed() == shape
 }
 
@@ -85,9 +81,6 @@ test "clipping any polyline is the same as filtering it" (
     }
   }
 }
-
-const far = 2_000_000_000
-const strip = Polyline.closed(cells_at([(-far, 0), (far, 0), (far, 1), (-far, 1)]))
 
 test "a polyline of billions of cells isn't listed to find a few" {
   expect strip.size() == 8_000_000_002

@@ -2,7 +2,7 @@ import math { pi }
 import ./chain { Chain, Tangent }
 import ./circle { Circle }
 import ./grid { Cell, Connectivity }
-import ./helpers { Near, cells_through }
+import ./helpers { Near, cells_from, cells_through }
 import ./segment { Segment }
 
 // Returns the angle between a tangent and a vector, in degrees.
@@ -84,7 +84,7 @@ test "a loop has none at such a tip either, wherever it starts" {
     home = cells_through([(fork.x, fork.y), (fork.x, 10), (0, 10), (0, 0)], :eight)
     ring = Chain.closed(out + out[10 - steps..10].reversed() + home[1..])
     for start in 0..ring.size() {
-      chain = Chain.closed(List.filled_by(ring.size(), i => ring.cell(start + way * i)))
+      chain = Chain.closed(cells_from(ring, start, way))
       for i, tangent in chain.tangents() {
         expect (tangent is none) == (chain.cells[i] == Cell(10, 3))
       }
@@ -116,7 +116,7 @@ test "a loop has the same tangents wherever it starts" (
   cells = cells_through(List.filled_by(6, i => (points[i % 5].0, points[i % 5].1)), connectivity)
   ring = Chain.closed(cells, connectivity)
   tangents = ring.tangents()
-  shifted = Chain.closed(List.filled_by(ring.size(), i => ring.cell(i + start)), connectivity)
+  shifted = Chain.closed(cells_from(ring, start), connectivity)
   for i, tangent in shifted.tangents() {
     original = tangents[(i + start) % ring.size()]
     expect (tangent is none) == (original is none)
