@@ -5,7 +5,10 @@ import ./circle { Circle }
 import ./grid { Cell, Connectivity }
 import ./helpers { Near, cells_at, cells_from, cells_through, chain_of, outline }
 import ./model { narrowest_width }
-import ./traced { Rectangle, distance, polygon_outline, rounded, tilted_outline }
+import ./traced {
+  Rectangle, distance, expect_one_near_each, polygon_outline, random_rectangle, rounded,
+  tilted_outline,
+}
 
 fn corner_cells(chain: Chain) -> List<Cell> {
   chain.corners().map(corner => chain.cells[corner.index])
@@ -153,12 +156,7 @@ test "a polygon has a corner within a cell of each vertex, however it's turned" 
     })
 
     chain = Chain.closed(cells_through(points + [points[0]], connectivity), connectivity)
-    found = corner_cells(chain)
-    expect found.size == sides
-    for (x, y) in points {
-      expect found.any(cell => (cell.x - x).abs() <= 1 and (cell.y - y).abs() <= 1)
-    }
-
+    expect_one_near_each(corner_cells(chain), points.map(((x, y)) => (F64(x), F64(y))), 1.0)
     expect chain.corners().all(corner => (corner.turn - tau / F64(sides)).abs().to_degrees() < 8.0)
   }
 }
@@ -178,9 +176,7 @@ expect Chain.closed([]).corners().is_empty()
 // Expects one corner within `reach` of each vertex in x and in y, and no others. Each has to turn
 // by within 20° of `degrees`.
 fn expect_corners(chain: Chain, vertices: [(F64, F64)], degrees: F64, reach: F64 = 2.0) {
-  found = corner_cells(chain)
-  expect found.size == vertices.size
-  for vertex in vertices { expect found.any(cell => distance(cell, vertex) <= reach) }
+  expect_one_near_each(corner_cells(chain), vertices, reach)
   for corner in chain.corners() { expect (corner.turn.to_degrees() - degrees).abs() <= 20.0 }
 }
 
@@ -246,17 +242,9 @@ test "a filled bar that's at least 10 thick and 20 long has two corners at each 
   var rng = random.new(seed)
   for connectivity in Connectivity.all {
     for (longest, thickest) in [(20.0, 10.0), (30.0, 12.0), (200.0, 20.0)] {
-      bar = Rectangle {
-        center: (rng.float(), rng.float()),
-        angle: rng.float() * tau,
-        width: 20.0 + rng.float() * (longest - 20.0),
-        height: 10.0 + rng.float() * (thickest - 10.0),
-      }
-
-      found =
-        corner_cells(Chain.closed(polygon_outline(bar.vertices(), connectivity), connectivity))
-      expect found.size == 4
-      for vertex in bar.vertices() { expect found.any(cell => distance(cell, vertex) <= 3.0) }
+      vertices = random_rectangle(edit rng, (20.0, longest), (10.0, thickest)).vertices()
+      bar = Chain.closed(polygon_outline(vertices, connectivity), connectivity)
+      expect_one_near_each(corner_cells(bar), vertices, 3.0)
     }
   }
 }
@@ -294,13 +282,7 @@ test "any filled rectangle with sides of 20 cells or more has its four corners" 
   var rng = random.new(seed)
   for connectivity in Connectivity.all {
     for longest in [20.0, 30.0, 120.0] {
-      rectangle = Rectangle {
-        center: (rng.float(), rng.float()),
-        angle: rng.float() * tau,
-        width: 20.0 + rng.float() * (longest - 20.0),
-        height: 20.0 + rng.float() * (longest - 20.0),
-      }
-
+      rectangle = random_rectangle(edit rng, (20.0, longest), (20.0, longest))
       expect_right_angles(rectangle, connectivity, rng.below(400))
     }
   }
@@ -308,8 +290,7 @@ test "any filled rectangle with sides of 20 cells or more has its four corners" 
 
 test "an open piece has its corner with any number of cells from 14 up on each side" (seed: Int) {
   var rng = random.new(seed)
-  center = (rng.float(), rng.float())
-  square = Rectangle { center, angle: rng.float() * tau, width: 100.0, height: 100.0 }
+  square = random_rectangle(edit rng, (100.0, 100.0), (100.0, 100.0))
   vertices = square.vertices()
   for connectivity in Connectivity.all {
     ring = Chain.closed(polygon_outline(vertices, connectivity), connectivity)
@@ -372,9 +353,8 @@ test "a filled wedge has a corner at its sharp tip, however it's turned" {
       (radius * angle.cos(), radius * angle.sin())
     })
 
-    found = corner_cells(Chain.closed(polygon_outline(vertices, connectivity), connectivity))
-    expect found.size == 3
-    for vertex in vertices { expect found.any(cell => distance(cell, vertex) <= 5.0) }
+    wedge = Chain.closed(polygon_outline(vertices, connectivity), connectivity)
+    expect_one_near_each(corner_cells(wedge), vertices, 5.0)
   }
 }
 

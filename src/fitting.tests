@@ -6,7 +6,9 @@ import ./grid { Cell, Connectivity }
 import ./helpers { cells_at, cells_from, cells_through, chain_of, highest, lowest, scribble }
 import ./model { can_walk_together, piece_fits }
 import ./segment { Segment }
-import ./traced { Rectangle, Wander, distance, polygon_outline, tilted_outline }
+import ./traced {
+  Rectangle, Wander, expect_one_near_each, polygon_outline, random_rectangle, tilted_outline,
+}
 
 test "one straight run can need three vertices" {
   chain = Chain.open(cells_at([(0, 0), (1, 0), (2, 0), (3, 0), (4, 1)]))
@@ -198,9 +200,7 @@ test "so does a chain that repeats itself, or all but does" (seed: Int) {
 }
 
 fn expect_four_vertices(chain: Chain, corners: [(F64, F64)]) {
-  found = chain.fit(2).polyline.vertices
-  expect found.size == 4
-  for corner in corners { expect found.any(cell => distance(cell, corner) <= 3.0) }
+  expect_one_near_each(chain.fit(2).polyline.vertices, corners, 3.0)
 }
 
 test "a tilted square has the same four vertices from each of its 108 starts" {
@@ -227,27 +227,12 @@ test "a box with bumps has four vertices at tolerance 2, and every bump at 0" {
   expect exact.polyline.cells().list() == cells_from(chain, exact.indexes[0])
 }
 
-// Half of these are all but upright or diagonal, where a side's cells say least about its corners.
-fn random_rectangle(edit rng: random.Rng, widest: F64, tallest: F64) -> Rectangle {
-  angle = if rng.below(2) == 0 {
-    rng.float() * tau
-  } else {
-    F64(rng.below(8)) * tau / 8.0 + (rng.float() - 0.5) * rng.float() / 10.0
-  }
-
-  Rectangle {
-    center: (rng.float(), rng.float()),
-    angle,
-    width: 20.0 + rng.float() * (widest - 20.0),
-    height: 20.0 + rng.float() * (tallest - 20.0),
-  }
-}
-
 test "any filled rectangle with sides of 20 cells or more has its four vertices" (seed: Int) {
   var rng = random.new(seed)
   for connectivity in Connectivity.all {
     for (widest, tallest) in [(20.0, 20.0), (30.0, 30.0), (120.0, 120.0), (1000.0, 25.0)] {
-      corners = random_rectangle(edit rng, widest, tallest).vertices()
+      rectangle = random_rectangle(edit rng, (20.0, widest), (20.0, tallest), :often_aligned)
+      corners = rectangle.vertices()
       expect_four_vertices(
         Chain.closed(polygon_outline(corners, connectivity), connectivity),
         corners,
@@ -277,7 +262,8 @@ test "at least 99 in 100 ragged rectangles have four vertices, however their edg
     for connectivity in Connectivity.all {
       var misses = 0
       for seed in 0..1000 {
-        cells = random_rectangle(edit rng, 220.0, 120.0).ragged_outline(wander, connectivity, seed)
+        rectangle = random_rectangle(edit rng, (20.0, 220.0), (20.0, 120.0), :often_aligned)
+        cells = rectangle.ragged_outline(wander, connectivity, seed)
         if Chain.closed(cells, connectivity).fit(2).indexes.size != 4 { misses += 1 }
       }
 

@@ -11,6 +11,12 @@ pub fn distance(cell: Cell, point: (F64, F64)) -> F64 {
   max((F64(cell.x) - point.0).abs(), (F64(cell.y) - point.1).abs())
 }
 
+// Expects one cell within `reach` of each vertex in x and in y, and no others.
+pub fn expect_one_near_each(cells: [Cell], vertices: [(F64, F64)], reach: F64) {
+  expect cells.size == vertices.size
+  for vertex in vertices { expect cells.any(cell => distance(cell, vertex) <= reach) }
+}
+
 // The outline of |ax + by| <= along, |ay - bx| <= across.
 pub fn tilted_outline(a: Int, b: Int, along: Int, across: Int) -> List<Cell> {
   outline(:eight, (x, y) => (a * x + b * y).abs() <= along and (a * y - b * x).abs() <= across)
@@ -41,6 +47,31 @@ pub fn Rectangle.vertices(self) -> List<(F64, F64)> {
     (x, y) = (u * @width, v * @height)
     (@center.0 + x * cos - y * sin, @center.1 + x * sin + y * cos)
   })
+}
+
+// How a random rectangle is turned. With `often_aligned`, half are all but upright or diagonal,
+// where a side's cells say least about its corners.
+pub type Tilt = even | often_aligned
+
+// Returns a rectangle whose width and height are each between a least and a most.
+pub fn random_rectangle(
+  edit rng: random.Rng,
+  widths: (F64, F64),
+  heights: (F64, F64),
+  tilt: Tilt = :even,
+) -> Rectangle {
+  angle = if tilt == :even or rng.below(2) == 0 {
+    rng.float() * tau
+  } else {
+    F64(rng.below(8)) * tau / 8.0 + (rng.float() - 0.5) * rng.float() / 10.0
+  }
+
+  Rectangle {
+    center: (rng.float(), rng.float()),
+    angle,
+    width: widths.0 + rng.float() * (widths.1 - widths.0),
+    height: heights.0 + rng.float() * (heights.1 - heights.0),
+  }
 }
 
 // How an edge wanders within half a cell of the true one. It waves, or jumps between the two
