@@ -2,13 +2,13 @@ import ./helpers { Near, are_neighbors, cells_at, has_no_gap, highest, lowest, o
 
 const origin = Cell(0, 0)
 
-test "a circle with diagonal steps" {
+test "a small circle with diagonal steps has its cells in order" {
   expect Circle(origin, 1).cells().list() == cells_at([(1, 0), (0, 1), (-1, 0), (0, -1)])
   expect Circle(Cell(10, 20), 2).cells().list()[..5]
     == cells_at([(12, 20), (12, 21), (11, 22), (10, 22), (9, 22)])
 }
 
-test "a circle without diagonal steps" {
+test "a small circle without diagonal steps has its cells in order" {
   expect Circle(origin, 1, :four).cells().list()
     == cells_at([(1, 0), (1, 1), (0, 1), (-1, 1), (-1, 0), (-1, -1), (0, -1), (1, -1)])
 }
@@ -98,13 +98,17 @@ fn check_seams(circle: Circle) {
   }
 }
 
-test "a large circle is as true" (radius: Radius, connectivity: Connectivity, index: Size) {
+test "any cell of a large circle is on the true one, and a neighbor of the next" (
+  radius: Radius,
+  connectivity: Connectivity,
+  index: Size,
+) {
   circle = Circle(origin, radius, connectivity)
   check_cell(circle, index)
   check_seams(circle)
 }
 
-test "the seams close for each radius up to 3000, and for the largest" {
+test "a circle's seams close for each radius up to 3000, and for the largest" {
   connectivity = each(Connectivity.all)
   for n in 0..=3000 {
     check_seams(Circle(origin, n, connectivity))
@@ -117,7 +121,7 @@ test "a clipped circle jumps from one arc to another" {
     == cells_at([(4, 0), (4, 1), (-4, 1), (-4, 0), (-4, -1), (4, -1)])
 }
 
-test "clipping keeps just the cells that are inside, for every small rectangle" {
+test "clipping a circle keeps just the cells that are inside, for every small rectangle" {
   circle = Circle(Cell(0, 1), each(0..=4), each(Connectivity.all))
   cells = circle.cells().list()
   for min in square(4) {
@@ -127,7 +131,12 @@ test "clipping keeps just the cells that are inside, for every small rectangle" 
   }
 }
 
-test "and for larger ones" (x: Near, y: Near, radius: u8, connectivity: Connectivity) {
+test "clipping a larger circle keeps just the cells that are inside" (
+  x: Near,
+  y: Near,
+  radius: u8,
+  connectivity: Connectivity,
+) {
   circle = Circle(origin, radius, connectivity)
   rect = Rect(Cell(20 * x - 50, 20 * y - 90), Cell(20 * x + 150, 20 * y + 70))
   expect circle.cells_in(rect).list() == only_inside(circle.cells().list(), rect)

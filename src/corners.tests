@@ -21,14 +21,14 @@ test "an L's outline has five corners that turn one way, and one that turns the 
   expect chain.corners().map(corner => corner.turn / pi) == [0.5, 0.5, 0.5, -0.5, 0.5, 0.5]
 }
 
-test "a box's corners are right angles without diagonal steps too" {
+test "a box's corners are right angles without diagonal steps" {
   points = [(0, 0), (20, 0), (20, 6), (0, 6), (0, 0)]
   chain = Chain.closed(cells_through(points, :four), :four)
   expect corner_cells(chain) == cells_at(points[..4])
   expect chain.corners().map(corner => corner.turn / pi) == [0.5, 0.5, 0.5, 0.5]
 }
 
-test "so are those of stairs" {
+test "the corners of stairs are right angles without diagonal steps" {
   points = [(0, 0), (10, 0), (10, 10), (20, 10), (20, 20)]
   chain = Chain.open(cells_through(points, :four), :four)
   expect corner_cells(chain) == cells_at(points[1..4])
@@ -90,7 +90,7 @@ test "a bump of one cell isn't a corner" {
   expect Chain.open(cells, connectivity).corners().is_empty()
 }
 
-test "a square needs sides of six steps" {
+test "a square needs sides of six steps to have corners" {
   for side in 1..=12 {
     square =
       Chain.closed(cells_through([(0, 0), (side, 0), (side, side), (0, side), (0, 0)], :eight))
@@ -116,14 +116,14 @@ test "half of a right angle is a corner with sides of 12 steps, and not with 8" 
   expect Chain.open(cells, connectivity).corners().size == count
 }
 
-test "a narrow bar has two corners at each end" {
+test "without diagonal steps, a bar that's four cells thick has two corners at each end" {
   for length in 6..=30 {
     points = [(0, 0), (3, 0), (3, length), (0, length), (0, 0)]
     expect corner_cells(Chain.closed(cells_through(points, :four), :four)) == cells_at(points[..4])
   }
 }
 
-test "with diagonal steps, a bar that's four cells thick needs to be 29 long for that" {
+test "with diagonal steps, a bar that's four cells thick has its corners only if it's 29 long" {
   for length in 6..=60 {
     points = [(0, 0), (3, 0), (3, length - 1), (0, length - 1), (0, 0)]
     expect corner_cells(Chain.closed(cells_through(points, :eight)))
@@ -392,7 +392,7 @@ test "two sides that are joined by a step have one corner, at the step's outer c
 }
 
 // The vertex (4.6, 23.1) is over the step from (5, 22) to (4, 22).
-test "so does a filled square whose vertices fall between cells" {
+test "a filled square whose vertices fall between cells has its corners at the outer cells" {
   cells = tilted_outline(3, 2, 60, 60)
   outer = cells_at([(5, 22), (-22, 5), (-5, -22), (22, -5)])
   expect corner_cells(Chain.closed(cells)) == outer
@@ -425,38 +425,38 @@ test "a corner over a step gives way to a gentler one only if it turns by more t
   expect_exactly([(-24, -4), (0, 0), (0, 2), (-26, 16)], :four, [(0, 1, 132.4)])
 }
 
-test "a corner whose sides meet at a cell doesn't give way, however far it turns" {
+test "a corner whose arms meet at a cell doesn't give way, however far it turns" {
   expect_exactly([(-12, -17), (0, 0), (4, 3), (-1, -24)], :four, [(4, 3, -148.5)])
 }
 
-// The stroke turns by 75.9° at (3, -1), but its shorter side there makes that less sharp.
+// The stroke turns by 75.9° at (3, -1), but its shorter arm there makes that less sharp.
 test "the sharper corner is the one that a smooth curve explains less of" {
   expect_exactly([(-18, -8), (0, 0), (4, -1), (18, 27)], :four, [(4, -1, 74.7)])
 }
 
-test "two corners are both reported if they're just over half of a side apart" {
-  // They're 4 steps apart, and each has a side of 6 steps that passes the other.
+test "two corners are both reported if they're just over half of an arm apart" {
+  // They're 4 steps apart, and each has an arm of 6 steps that passes the other.
   expect_exactly([(-31, -11), (0, 0), (3, -3), (-1, -22)], :four, [(1, 0, -82.4), (3, -2, -74.7)])
 
-  // Here (2, -1) is 2 steps on, and the sides have 5.
+  // Here (2, -1) is 2 steps on, and the arms have 5.
   expect_exactly([(-22, -5), (0, 0), (2, -1), (-3, -29)], :four, [(1, 0, -88.2)])
 }
 
-test "a corner gives way if it's within half of a sharper one's side" {
-  // (0, 3) is 3 steps on. Its side has only 5 steps, but that of (0, 0) has 8.
+test "a corner gives way if it's within half of a sharper one's arm" {
+  // (0, 3) is 3 steps on. Its arm has only 5 steps, but that of (0, 0) has 8.
   expect_exactly([(-12, -4), (0, 0), (0, 3), (-21, 16)], :four, [(0, 0, 102.5)])
 }
 
-test "it also gives way to one that's within half of its own side" {
-  // (2, 4) is 4 steps on. Its side has 9 steps, though that of (1, 1) has only 7.
+test "a corner gives way to a sharper one that's within half of its own arm" {
+  // (2, 4) is 4 steps on. Its arm has 9 steps, though that of (1, 1) has only 7.
   expect_exactly([(-21, -11), (0, 0), (2, 4), (-2, 28)], :four, [(1, 1, 51.9)])
 
-  // The hairpin at (0, -2) is 2 steps on. Its side has 6 steps, though that of (0, 0) has only 3.
+  // The hairpin at (0, -2) is 2 steps on. Its arm has 6 steps, though that of (0, 0) has only 3.
   expect_exactly([(-32, -4), (0, 0), (0, -2), (-10, 0)], :four, [(0, 0, -123.7)])
 }
 
 // Returns the steps in the longest straight stretch that leaves an index one way, by the model.
-fn side_steps(chain: Chain, index: Int, way: Int) -> Int {
+fn arm_length(chain: Chain, index: Int, way: Int) -> Int {
   var cells: List<Cell> = [chain.cell(index)]
   while chain.has_index(index + way * cells.size) {
     cells.push(chain.cell(index + way * cells.size))
@@ -466,7 +466,7 @@ fn side_steps(chain: Chain, index: Int, way: Int) -> Int {
   cells.size - 1
 }
 
-test "no corner of a scribble is within half of another's side, even across a loop's end" (
+test "no corner of a scribble is within half of another's arm, even across a loop's end" (
   seed: Int,
 ) {
   var rng = random.new(seed)
@@ -477,7 +477,7 @@ test "no corner of a scribble is within half of another's side, even across a lo
       indexes = chain.corners().map(corner => Int(corner.index))
       for index in indexes {
         for way in [1, -1] {
-          for steps in 1..=side_steps(chain, index, way) / 2 {
+          for steps in 1..=arm_length(chain, index, way) / 2 {
             expect not indexes.has((index + way * steps).floor_mod(chain.size()))
           }
         }

@@ -56,7 +56,7 @@ test "a polyline that traces a segment or a circle has the same dashes" (end: (N
   }
 }
 
-test "so does one that has a circle's cells but fewer vertices" {
+test "a polyline with a circle's cells but fewer vertices has the circle's dashes" {
   points = [(2, 0), (1, 2), (-1, 2), (-2, 1), (-2, -1), (-1, -2), (1, -2), (2, -1)]
   (ring, circle) = (Polyline.closed(cells_at(points)), Circle(Cell(0, 0), 2))
   expected = cells_at([(2, 0), (2, 1), (-1, 2), (-2, 1), (-1, -2), (0, -2)])
@@ -76,13 +76,13 @@ test "a new vertex in a triangle's side moves no dash" {
     == cells_at([(0, 0), (1, 0), (5, 0), (6, 0), (2, -2), (1, -1)])
 }
 
-test "if the same cell is on both sides of the first, the next two decide" {
+test "if the same cell is on both sides of a loop's first, the next two decide its dashes" {
   sliver = Polyline.closed(cells_at([(0, 0), (4, 1), (8, -1)]))
   expect sliver.dashed_cells(Dashes(2, 4)).list()
     == cells_at([(0, 0), (1, 0), (6, 0), (7, 0), (4, 0), (3, 0)])
 }
 
-test "two ways that are the same for a billion steps aren't followed" {
+test "a loop's two ways aren't followed if they're the same for a billion steps" {
   sliver = Polyline.closed(cells_at([(0, 0), (far, 1), (far, 0)]))
   expect sliver.dashed_cells_in(Dashes(2, 3), Rect(Cell(0, 0), Cell(6, 0))).list()
     == cells_at([(0, 0), (1, 0), (5, 0), (6, 0), (6, 0), (5, 0), (1, 0)])
@@ -109,7 +109,7 @@ test "any dashed polyline is its cells counted off, reversed or clipped" (
 }
 
 // These repeat vertices, end where they start and retrace themselves in every way.
-test "and so is every route of up to six vertices among three places" {
+test "every dashed polyline of up to six vertices among three places is its cells counted off" {
   places = cells_at([(0, 0), (3, 1), (1, -4)])
   (count, is_closed) = (each(1..=6), each(true, false))
   for route in 0..3.pow(count) {
@@ -122,7 +122,7 @@ test "and so is every route of up to six vertices among three places" {
 }
 
 // The way out turns toward greater y, but the way back has the greater vertex.
-test "the cells decide for 1,000 steps, and then the vertices do" {
+test "a loop's cells decide its dashes for 1,000 steps, and then its vertices do" {
   (shared, is_closed) = (each(998..=1001), each(true, false))
   points = [(0, 0), (shared, 0), (shared + 1, 1), (shared + 5, 0), (0, 0)]
   shape = Polyline.through(cells_at(points), :eight, is_closed)

@@ -52,7 +52,12 @@ test "every short dashed segment is its cells counted off, reversed or clipped" 
   }
 }
 
-test "and so is a longer one" (a: (Near, Near), b: (i8, i8), c: (Near, Near), four: Bool) {
+test "a longer dashed segment is its cells counted off, reversed or clipped" (
+  a: (Near, Near),
+  b: (i8, i8),
+  c: (Near, Near),
+  four: Bool,
+) {
   window = Rect(Cell(3 * c.0 - 20, 3 * c.1 - 20), Cell(3 * c.0 + 20, 3 * c.1 + 20))
   check_both_ways(Cell(a.0, a.1), Cell(b.0, b.1), if four { :four } else { :eight }, window)
 }

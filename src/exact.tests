@@ -23,7 +23,7 @@ test "a fan finds the exact ends from any cell of a short segment, in any direct
   }
 }
 
-test "and from any cell of a scribble" (seed: Int) {
+test "a fan finds the exact ends from any cell of a scribble" (seed: Int) {
   var rng = random.new(seed)
   chain = scribble(edit rng, 6)
   for from in 0..chain.size() { expect_exact_ends(chain.cells[from..], chain.connectivity) }

@@ -159,7 +159,7 @@ test "a scribble has the same vertices from any start, and either way" (seed: In
   for tolerance in [0, 1, 3] { expect_same_from_any_start(chain, tolerance) }
 }
 
-test "so does a drawn polygon at tolerance 0, though a few cells could do for each vertex" (
+test "a drawn polygon has the same vertices from any start at tolerance 0, though others could do" (
   seed: Int,
   connectivity: Connectivity,
 ) {
@@ -170,7 +170,7 @@ test "so does a drawn polygon at tolerance 0, though a few cells could do for ea
   expect_same_from_any_start(chain, 0)
 }
 
-test "so does a circle, where every choice is a tie" {
+test "a circle has the same vertices from any start, though every choice is a tie" {
   connectivity = each(Connectivity.all)
   for radius in [1, 2, 5, 12] {
     ring = Chain.closed(Circle(Cell(3, -7), radius, connectivity).cells().list(), connectivity)
@@ -178,7 +178,9 @@ test "so does a circle, where every choice is a tie" {
   }
 }
 
-test "so does a chain that repeats itself, or all but does" (seed: Int) {
+test "a chain that repeats itself, or all but does, has the same vertices from any start" (
+  seed: Int,
+) {
   var rng = random.new(seed)
 
   // Each petal leaves the origin and comes back, so many readings begin alike.
@@ -241,7 +243,7 @@ test "any filled rectangle with sides of 20 cells or more has its four vertices"
   }
 }
 
-test "so does an upright or diagonal one, whose edges have ties all along them" {
+test "an upright or diagonal rectangle has its four vertices, though its edges are full of ties" {
   connectivity = each(Connectivity.all)
   angle = each(0.0, tau / 8.0)
   width = each(20.0, 21.5, 300.0)

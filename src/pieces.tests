@@ -19,7 +19,7 @@ test "a piece from a cell to itself is the whole loop" {
   expect not diamond.fits(index, index, 1) and diamond.fits(index, index, 2)
 }
 
-test "one walk gives the same answer as trying them all" (seed: Int) {
+test "one walk tells whether a piece fits, just as trying every walk does" (seed: Int) {
   var rng = random.new(seed)
   chain = scribble(edit rng, 8)
   for _ in 0..40 {

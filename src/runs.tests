@@ -24,7 +24,7 @@ test "a closed chain's run can pass its end" {
   expect ends(Chain.closed(outline)) == [(2, 6), (6, 10), (10, 14), (14, 18)]
 }
 
-test "the shortest chains" {
+test "an empty chain has no runs, a lone cell has one, and a loop of two cells has two" {
   expect ends(Chain.open([])).is_empty() and ends(Chain.closed([])).is_empty()
   expect ends(Chain.open([lowest])) == [(0, 0)] and ends(Chain.closed([lowest])) == [(0, 0)]
   expect ends(Chain.closed(cells_at([(0, 0), (1, 0)]))) == [(0, 1), (1, 2)]
@@ -45,7 +45,7 @@ test "every short segment is one run" {
   }
 }
 
-test "so is a piece of a long one" (segment: Segment, pick: Size) {
+test "any piece of a long segment is one run" (segment: Segment, pick: Size) {
   first = pick % segment.size()
   piece = List.filled_by(min(500, segment.size() - first), i => segment.cell(first + i))
   expect ends(Chain.open(piece, segment.connectivity)) == [(0, piece.size - 1)]
@@ -98,14 +98,17 @@ test "the runs of every short walk are the model's" {
   check_every_walk([Cell(0, 0)], :four, 7)
 }
 
-test "so are a polygon's" (points: [(Near, Near); 5], connectivity: Connectivity) {
+test "the runs of any polygon are the model's" (
+  points: [(Near, Near); 5],
+  connectivity: Connectivity,
+) {
   vertices: List<(Int, Int)> = List.filled_by(6, i => (points[i % 5].0, points[i % 5].1))
   cells = cells_through(vertices, connectivity)
   check_runs(Chain.open(cells, connectivity))
   check_runs(Chain.closed(cells, connectivity))
 }
 
-test "and a circle's, in a corner of the grid" {
+test "the runs of a circle in a corner of the grid are the model's" {
   connectivity = each(Connectivity.all)
   circle = Circle(Cell(highest.x - 20, lowest.y + 20), each(0..=20), connectivity)
   check_runs(Chain.closed(circle.cells().list(), connectivity))

@@ -1,11 +1,11 @@
 import ./helpers { Near, are_neighbors, cells_at, has_no_gap, highest, lowest, only_inside, square }
 
-test "a segment with diagonal steps" {
+test "a short segment with diagonal steps has its cells in order" {
   cells = Segment(Cell(0, 0), Cell(5, 2)).cells().list()
   expect cells == cells_at([(0, 0), (1, 0), (2, 1), (3, 1), (4, 2), (5, 2)])
 }
 
-test "a segment without diagonal steps" {
+test "a short segment without diagonal steps has its cells in order" {
   cells = Segment(Cell(0, 0), Cell(-2, 3), :four).cells().list()
   expect cells == cells_at([(0, 0), (0, 1), (-1, 1), (-1, 2), (-2, 2), (-2, 3)])
 }
@@ -55,7 +55,10 @@ fn check_cell(segment: Segment, index: Int) {
   }
 }
 
-test "so does any cell of a long one" (segment: Segment, pick: Size) {
+test "any cell of a long segment is on its line, and is the same backward" (
+  segment: Segment,
+  pick: Size,
+) {
   check_cell(segment, pick % segment.size())
 }
 
@@ -65,7 +68,7 @@ test "a segment can cross the whole grid" {
   expect segment.cell(segment.size() - 1) == segment.to
 }
 
-test "clipping keeps just the cells that are inside, for every small rectangle" {
+test "clipping a segment keeps just the cells that are inside, for every small rectangle" {
   connectivity = each(Connectivity.all)
   for to in square(3) {
     segment = Segment(Cell(-to.x, 1 - to.y), to, connectivity)

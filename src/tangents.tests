@@ -49,7 +49,7 @@ test "there's no tangent where there's no direction" {
   expect spike.tangents().map(tangent => tangent?.dx) == [1.0, 1.0, 1.0, none, -1.0]
 }
 
-test "nor is there one at the tip of a sloping stroke that goes part of the way back" {
+test "there's no tangent at the tip of a sloping stroke that goes part of the way back" {
   cells =
     cells_through([(0, 0), (10, 3)], :eight) + [Cell(9, 3), Cell(8, 2), Cell(7, 2), Cell(6, 2)]
   expect cells[6..10].reversed() == cells[11..]
@@ -75,7 +75,7 @@ test "going back over any stroke leaves its tip with no tangent, and changes no 
   }
 }
 
-test "a loop has none at such a tip either, wherever it starts" {
+test "a loop has no tangent at a tip where it goes back over itself, wherever it starts" {
   way = each(1, -1)
   out = cells_through([(0, 0), (10, 3)], :eight)
   for steps in 1..=8 {
@@ -92,7 +92,7 @@ test "a loop has none at such a tip either, wherever it starts" {
   }
 }
 
-test "but one step is a direction, and so is a turn that's not quite all the way back" {
+test "a single step has tangents, and so does a turn that's not quite all the way back" {
   up = Tangent { dx: 0.0, dy: 1.0 }
   expect Chain.open([Cell(0, 0), Cell(0, 1)]).tangents() == [up, up]
 

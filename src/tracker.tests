@@ -44,7 +44,7 @@ fn explore(tracker: Tracker, cells: [Cell], steps: [Cell], limit: Size) {
   }
 }
 
-test "it agrees with the model on every straight chain of up to 14 cells, and each next cell" {
+test "a tracker matches the model on every straight chain of up to 14 cells, and each next cell" {
   start = Cell(3, -7)
   explore(Tracker(start, each(Connectivity.all)), [start], square(1), 14)
 }
