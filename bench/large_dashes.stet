@@ -1,28 +1,18 @@
 // Draws large shapes solid and dashed, and prints how long each takes.
 
 import digital { Cell, Circle, Dashes, Polyline, Rect, Segment }
+import ./timing { timed }
 
 // Dashing takes up to about twice as long. The rest of this limit is for a busy machine.
 const most_times_slower = 20
 
-data WrongAnswer { job: Text }
-data TooSlow { job: Text }
-
 // Each closure draws the shape, and returns the weight of its cells.
-fn compare(name: Str, solid: fn() -> Int, dashed: fn(Dashes) -> Int) {
-  var start = Clock.monotonic()
-  solid_weight = solid()
-  solid_time = Clock.monotonic() - start
-  Console.print("{name}, solid: {solid_time}")
-
+fn compare(name: Str, draw_solid: fn() -> Int, draw_dashed: fn(Dashes) -> Int) {
+  solid = timed("{name}, solid", draw_solid)
   for (dash, gap) in [(1, 0), (1, 1), (4, 3), (1, Int.max_value())] {
-    start = Clock.monotonic()
-    dashed_weight = dashed(Dashes(dash, gap))
-    time = Clock.monotonic() - start
-    job = "{name}, dash {dash} and gap {gap}"
-    Console.print("{job}: {time}")
-    if (dashed_weight == solid_weight) != (gap == 0) { fail WrongAnswer { job } }
-    if time > solid_time * most_times_slower { fail TooSlow { job } }
+    dashed = timed("{name}, dash {dash} and gap {gap}", () => draw_dashed(Dashes(dash, gap)))
+    dashed.check_answer((dashed.answer == solid.answer) == (gap == 0))
+    dashed.check_time(solid.time * most_times_slower)
   }
 }
 

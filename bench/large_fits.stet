@@ -2,26 +2,22 @@
 
 import digital { Cell, Chain, Circle, Connectivity, Polyline }
 import math { tau }
+import ./timing { timed }
 
 const size = 2_000_000
 
 // Each fit should take a few seconds at most. One that's quadratic would take minutes.
 const time_limit = 20s
 
-data WrongAnswer { job: Text }
-data TooSlow { job: Text }
-
 fn time_fits(name: Str, chain: Chain, tolerances: [Int]) {
   for tolerance in tolerances {
-    start = Clock.monotonic()
-    fitting = chain.fit(tolerance)
-    time = Clock.monotonic() - start
-    job = "{name} within {tolerance}"
-    Console.print("{job}: {chain.size()} cells, {fitting.indexes.size} vertices, {time}")
-    if time > time_limit { fail TooSlow { job } }
+    run = timed("{name} within {tolerance}", () => chain.fit(tolerance))
+    fitting = run.answer
+    Console.print("  {chain.size()} cells, {fitting.indexes.size} vertices")
+    run.check_time(time_limit)
     if tolerance == 0 {
       cells = List.filled_by(chain.size(), i => chain.cell(fitting.indexes[0] + i))
-      if fitting.polyline.cells().list() != cells { fail WrongAnswer { job } }
+      run.check_answer(fitting.polyline.cells().list() == cells)
     }
   }
 }

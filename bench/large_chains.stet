@@ -1,15 +1,13 @@
 // Runs long chains through the package, and prints how long each job takes.
 
 import digital { Cell, Chain, Circle, Connectivity, Rect, Segment }
+import ./timing { timed }
 
 const size = 2_000_000
 
-data WrongAnswer { job: Text }
-
-fn timed(job: Str, is_right: fn() -> Bool) {
-  start = Clock.monotonic()
-  if not is_right() { fail WrongAnswer { job } }
-  Console.print("{job}: {Clock.monotonic() - start}")
+fn time_job(job: Str, is_right: fn() -> Bool) {
+  run = timed(job, is_right)
+  run.check_answer(run.answer)
 }
 
 // A chain that changes direction all the time has the most runs.
@@ -32,22 +30,22 @@ fn main() {
     segment = Segment(Cell(0, 0), Cell(size, -1_236_067), connectivity)
     circle = Circle(Cell(0, 0), size / 6, connectivity)
     Console.print("{connectivity} neighbors, {segment.size()} and {circle.size()} cells")
-    timed("draw the segment", () => segment.cells().last() == segment.to)
-    timed("draw the circle", () => circle.cells().last() == Cell(size / 6, -1))
+    time_job("draw the segment", () => segment.cells().last() == segment.to)
+    time_job("draw the circle", () => circle.cells().last() == Cell(size / 6, -1))
 
     line = Chain.open(segment.cells().list(), connectivity)
     ring = Chain.closed(circle.cells().list(), connectivity)
     jagged = zigzag(connectivity)
     flight = stairs(connectivity)
-    timed("the segment's run", () => line.runs().size == 1)
-    timed("the circle's runs", () => ring.runs().size % 4 == 0)
-    timed("the circle's tangents", () => ring.tangents().all(tangent => tangent is not none))
-    timed("the circle's corners", () => ring.corners().is_empty())
-    timed("a zigzag's corners", () => jagged.corners().is_empty())
-    timed("the stairs' corners", () => flight.corners().size == size / 10 - 1)
+    time_job("the segment's run", () => line.runs().size == 1)
+    time_job("the circle's runs", () => ring.runs().size % 4 == 0)
+    time_job("the circle's tangents", () => ring.tangents().all(tangent => tangent is not none))
+    time_job("the circle's corners", () => ring.corners().is_empty())
+    time_job("a zigzag's corners", () => jagged.corners().is_empty())
+    time_job("the stairs' corners", () => flight.corners().size == size / 10 - 1)
 
     widest = Circle(Cell(0, 0), 2_147_483_647, connectivity)
-    timed("clip the widest circle 10,000 times", () => {
+    time_job("clip the widest circle 10,000 times", () => {
       for y in 0..10_000 {
         if widest.cells_in(Rect(Cell(0, y), Cell(2_147_483_647, y + 9))).count() != 10 {
           return false
