@@ -1,6 +1,6 @@
 // Draws a few shapes, and then analyzes an outline as if it had been traced from a picture.
 
-import digital { Cell, Chain, Circle, Connectivity, Rect, Segment }
+import digital { Cell, Chain, Circle, Polyline, Rect, Segment }
 
 const window = Rect(Cell(0, 0), Cell(35, 14))
 
@@ -25,17 +25,6 @@ fn draw_shapes() {
 
   Console.print("A circle (o), a clipped one with no diagonal steps (#), and a long segment (/):")
   canvas.print()
-}
-
-fn outline(vertices: [Cell], connectivity: Connectivity) -> Chain {
-  var cells = List<Cell>()
-  for i, from in vertices {
-    to = vertices[(i + 1) % vertices.size]
-    cells.extend(Segment(from, to, connectivity).cells().list())
-    _ = cells.pop()  // The next side starts with this cell.
-  }
-
-  Chain.closed(cells, connectivity)
 }
 
 fn analyze(chain: Chain) {
@@ -65,5 +54,6 @@ fn stroke(dx: F64, dy: F64) -> Char {
 fn main() {
   draw_shapes()
   Console.print("")
-  analyze(outline([Cell(2, 1), Cell(23, 1), Cell(33, 13), Cell(2, 9)], :eight))
+  outline = Polyline.closed([Cell(2, 1), Cell(23, 1), Cell(33, 13), Cell(2, 9)])
+  analyze(Chain.closed(outline.cells().list()))
 }
