@@ -1,160 +1,150 @@
 # digital
-Draws segments, polylines and circles as exact chains of grid cells, solid or dashed, and works backward from a chain to its straight runs, tangents, corners and a polyline that fits it. It's a Stet package for pixel editors and outline analyzers. Everything is done in whole numbers, except for tangents, corners and choosing which cells a fit should try as vertices.
+This Stet package draws segments, polylines and circles as exact chains of grid cells, solid or dashed. It also works backward, from a chain of cells to its straight runs, tangents and corners, and to a polyline that fits it. It's meant for pixel editors and outline analyzers.
 
-Add it with `stet add DIR grid/digital`, where DIR is this folder.
+## An example
+Add the package with `stet add DIR grid/digital`, where DIR is this folder.
 
 ```stet
 import grid/digital { Cell, Chain, Circle, Dashes, Polyline, Rect, Segment }
 
-fn main() {
-  // (0, 0), (1, 0), (2, 1), (3, 1), (4, 2), (5, 2)
-  for cell in Segment(Cell(0, 0), Cell(5, 2)).cells() { Console.print("({cell.x}, {cell.y})") }
+fn show(name: Str, cells: [Cell]) {
+  Console.print("{name}: {cells.map(cell => "({cell.x}, {cell.y})").join(" ")}")
+}
 
-  // A huge circle with no diagonal steps. Only the 64 cells in the window are visited.
+fn main() {
+  show("segment", Segment(Cell(0, 0), Cell(5, 2)).cells().list())
+
+  // These shapes are huge, but only their cells in the window are visited.
   window = Rect(Cell(0, 0), Cell(63, 63))
   horizon = Circle(Cell(32, 1_000_020), 1_000_000, :four)
-  Console.print("{horizon.cells_in(window).count()} cells show")
-
-  // A long dashed guide. It has (2, 0), (3, 0), (4, 0), (5, 0), (9, 0) and so on in the window.
+  Console.print("circle: {horizon.cells_in(window).count()} cells show")
   guide = Segment(Cell(-2_000_000_000, 0), Cell(2_000_000_000, 0))
-  for cell in guide.dashed_cells_in(Dashes(4, 3), window) { Console.print("({cell.x}, {cell.y})") }
+  show("first dashes", guide.dashed_cells_in(Dashes(4, 3), window).list()[..5])
 
-  // A stroke that goes right, and then along y. It has the runs 0 to 10 and 10 to 20.
-  cells = Segment(Cell(0, 0), Cell(10, 0)).cells().list()
-    + Segment(Cell(10, 1), Cell(10, 10)).cells().list()
-  stroke = Chain.open(cells)
-  for run in stroke.runs() {
-    Console.print("{run.first} to {run.last} heads ({run.slope().dx}, {run.slope().dy})")
-  }
+  // Draw a stroke, and work backward from just its cells.
+  stroke = Chain.open(Polyline.open([Cell(0, 0), Cell(10, 0), Cell(10, 10)]).cells().list())
+  for run in stroke.runs() { show("run", [stroke.cell(run.first), stroke.cell(run.last)]) }
+  for corner in stroke.corners() { show("corner", [stroke.cell(corner.index)]) }
 
-  for corner in stroke.corners() { Console.print("cell {corner.index} is a corner") }
-
-  // The stroke as the vertices 0, 10 and 20. Then the last one is dragged, and it's drawn again.
+  // Fit a polyline to within one cell, and drag its last vertex.
   var vertices = stroke.fit(1).polyline.vertices
+  show("vertices", vertices)
   vertices[2] = Cell(15, 12)
-  Console.print("the new stroke has {Polyline.open(vertices).size()} cells")
+  Console.print("new stroke: {Polyline.open(vertices).size()} cells")
 }
 ```
 
-demo/main.stet draws some shapes and an analyzed outline as text. Build it with `stet build demo/main.stet -o tmp/demo`, and run `tmp/demo`.
+It prints this:
+
+```text
+segment: (0, 0) (1, 0) (2, 1) (3, 1) (4, 2) (5, 2)
+circle: 64 cells show
+first dashes: (2, 0) (3, 0) (4, 0) (5, 0) (9, 0)
+run: (0, 0) (10, 0)
+run: (10, 0) (10, 10)
+corner: (10, 0)
+vertices: (0, 0) (10, 0) (10, 10)
+new stroke: 23 cells
+```
+
+To see some shapes drawn as text, run `stet run demo/main.stet`.
 
 ## Drawing
-Coordinates run from -2³¹ to 2³¹ - 1. `Cell(x, y)` panics outside that range, so check a number from outside with `Coordinate.of(n)`. Each shape, chain and tracker takes a last argument, `:eight` (the default) to allow diagonal steps, or `:four` to forbid them.
+Each shape, chain and tracker takes a last argument, which is `:eight` (the default) to allow diagonal steps, or `:four` to forbid them.
 
-| Call | What it gives |
-|-|-|
-| `Segment(from, to)` | A segment that includes both ends. `reversed()` swaps them. |
-| `Polyline.open(vertices)`, `Polyline.closed(vertices)` | The segments from each vertex to the next, with the cell at each join given once. A closed one has a last side back to its first vertex, and doesn't give that cell again. `reversed()` gives the same cells in reverse, except that a closed one keeps its first. |
-| `Circle(center, radius)` | A circle. It fails if the radius is negative, or a cell would be off the grid. |
-| `cells()` | An iterator over a shape's cells, in order. `list()` collects them. |
-| `cells_in(Rect(min, max))` | The same, for just the cells in a rectangle, which includes `min` and `max`. Finding them takes a binary search, however large the shape is, or one for each side of a polyline. |
-| `size()`, `cell(index)` | The number of cells, and any one of them, in constant time. A polyline's `cell` takes a binary search of its sides. |
+- `Segment(from, to)` includes both of its ends.
+- `Polyline.open(vertices)` joins each vertex to the next, and gives the cell at each join once. `Polyline.closed(vertices)` has a last side back to its first vertex, and doesn't give that cell again.
+- `Circle(center, radius)` starts at its greatest x, and sets off toward greater y. With a radius of 0, it's just its center.
+
+A shape's `cells()` iterates over its cells in order, and `list()` collects them. `cells_in(Rect(min, max))` gives just those in a rectangle, which includes `min` and `max`. `size()` counts the cells, and `cell(index)` gives any one. A segment's or a polyline's `reversed()` has the same cells in reverse, except that a closed polyline keeps its first.
 
 ## Dashing
-| Call | What it gives |
-|-|-|
-| `Dashes(dash, gap)` | A pattern, with both lengths in cells. It fails if the dash is less than 1 or the gap is negative. Neither has an upper limit. |
-| `dashed_cells(dashes)` | An iterator over those of a segment's, a polyline's or a circle's cells that are in a dash, in the shape's order. |
-| `dashed_cells_in(dashes, rect)` | The same, for just the cells in a rectangle. Neither a gap nor what's outside is walked. |
+`Dashes(dash, gap)` is a pattern, with both lengths in cells. Pass it to a shape's `dashed_cells(dashes)` or `dashed_cells_in(dashes, rect)` to get the cells that are in a dash, in the shape's order.
 
-The pattern begins with a dash, carries on through a polyline's joins, and stops where the shape runs out. Each cell counts as one, each time that it's passed. Reversing a shape doesn't move its dashes, because the shape decides where the pattern begins:
-- On a segment or an open polyline, it begins at the end with the smaller x, or else the smaller y. So the first cell that you get may be partway through a dash, or past a gap.
-- On a circle, or a polyline that ends where it starts, it begins at the first cell, and the last dash may run into the first. It sets off toward the greater of the two cells on either side of the first, by x and then y, which is the way that a circle is drawn. If they're the same cell, the next two decide, and so on.
-- If those two ways never differ, or not in their first 1,000 steps, the vertices decide instead, as NOTES.md describes. Only then can a vertex that changes no solid cell change the dashes.
+The pattern begins with a dash, carries on through joins, and stops where the shape does. A cell counts as one each time that it's passed, even after a diagonal step. The shape decides where the pattern begins, so reversing it moves no dash:
+- On a segment or an open polyline, it begins at the end with the smaller x, or else the smaller y. So the cells that you get may start partway through the pattern.
+- On a circle, or a polyline that ends where it starts, it begins at the first cell, and the last dash may run into the first. It sets off toward the greater of the two cells on either side of the first, by x and then y, as a circle is drawn. If they're the same cell, the next two decide, and so on.
 
-## Recognizing
-A *band* with the slope (dx, dy) is the cells for which `0 <= dx * y - dy * x - low < width`. Its width is `max(|dx|, |dy|)` with diagonal steps, and `|dx| + |dy|` without. A chain is *straight* if it takes the fewest possible steps between its ends, and some band holds all of its cells.
+## Finding runs, tangents and corners
+Make a stroke with `Chain.open(cells)`, or a loop with `Chain.closed(cells)`. Each cell has to be a neighbor of the one before. A chain may be empty, cross itself or turn back.
 
-| Call | What it gives |
-|-|-|
-| `Tracker(first)` | Follows a chain as it's drawn. `push(cell)` takes constant time, and returns false and changes nothing if the chain wouldn't be straight. `band()` is the narrowest band so far. |
-| `Chain.open(cells)`, `Chain.closed(cells)` | A stroke, or a loop. Each fails with the index of a cell that isn't a neighbor of the one before, and a cell isn't its own neighbor. |
-| `runs()` | Every straight run that can't be extended, in order, with its `first` and `last` indexes, `band` and `slope()`. Runs overlap. In a loop, `last` can be past the end, so look cells up with `chain.cell(index)`, which goes round. |
-| `tangents()` | A unit vector for each cell, blended from the runs through it, or none where the chain has no direction. |
-| `corners()` | The cells where the chain turns more sharply than a smooth curve could, each with its `index` and `turn` in radians. |
+Cells are *straight* if they take the fewest possible steps between their ends, and some band holds them all. A *band* with the slope (dx, dy) is the cells for which `0 <= dx * y - dy * x - low < width`. Its width is `max(|dx|, |dy|)` with diagonal steps, and `|dx| + |dy|` without.
 
-A corner needs enough straight cells on each side to tell it from a curve: about 6 for a right angle, and 12 for half of one. So a very small square has no corners, and a thin bar may have none, however long it is. The gentler a corner is, the further it can be from its vertex: up to about 3 cells for a turn of 20°, and 12 for one of 5°.
+- `runs()` gives every straight run that can't be extended, with its `first` and `last` indexes, `band` and `slope()`. Runs overlap. In a loop, `last` can be past the end, so look cells up with `chain.cell(index)`, which goes round.
+- `tangents()` estimates a unit vector for each cell, or gives none where the chain has no direction.
+- `corners()` estimates where the chain turns more sharply than a smooth curve could. Each corner has an `index`, and a `turn` in radians from the x axis toward the y axis. It also works on an outline that's traced from a filled shape.
 
-Where a chain is drawn with just level and upright sides, each of 6 steps or more, a corner between a level side and an upright one turns by exactly a right angle, with or without diagonal steps.
+To follow a stroke as it's drawn, make a `Tracker(first)`. Its `push(cell)` returns false, and changes nothing, if the stroke would no longer be straight. `band()` is the narrowest band so far.
 
-Corners also work on an outline that's traced from a filled shape, where a vertex may fall between cells. A cleanly filled rectangle with sides of 20 cells or more has exactly four, at any angle and position, wherever the loop starts and whichever way it goes. An open piece of it has the corner too, given 14 cells on each side.
-- Each turn is within 20° of a right angle, and its sign is the way round that the chain goes.
-- Each corner is within 2 cells of its vertex, in x and in y. Within about 4° of upright, that can rarely be up to 2.08, since a slight tilt either way can give the same cells.
+## Fitting a polyline
+`chain.fit(tolerance)` cuts a chain into pieces at a few of its cells, and gives their `indexes` and the `polyline` through them. The tolerance is a whole number of cells. Use 0 to get back exactly the chain's cells, or about 2 to simplify a traced outline.
 
-These bars can be relied on too:
-- A cleanly filled one that's at least 10 cells thick and 20 long has two corners at each end, at any angle and position.
-- One that's exactly level or upright has a corner at each end if it's two cells thick and at least 6 long, and two at each end if it's four thick and at least 29 long.
-
-Any other bar may lose some of its corners, or all of them. Tilted ones that are two to seven cells thick can have none, as the outlines of |4x + 3y| ≤ 96, |4y − 3x| ≤ 5 and of |4x + 3y| ≤ 90, |4y − 3x| ≤ 15 do with diagonal steps. So can short ones that are up to ten thick.
-
-The only smooth shapes that are promised no corners are a drawn circle and the outline of the filled disc x² + y² ≤ r², for each whole radius up to 200. Any other may have some, and no size is known to be safe. That includes ellipses, and discs whose center or radius isn't whole: the outline of (10x − 3)² + (10y − 2)² ≤ 522², of radius 52.2, has one at (−14, −50).
-
-That's all that is promised for traced outlines. A smaller shape may lose corners, and a ragged edge may lose or gain some.
-
-The last three calls take time in proportion to the total length of the runs. On a circle of two million cells, each takes about a tenth of a second.
-
-## Fitting
-`chain.fit(tolerance)` cuts a chain into pieces at a few of its cells. It gives their `indexes`, in increasing order, and the `polyline` through them, which is open or closed, and allows diagonal steps, as the chain does. The tolerance is a whole number of cells, and a negative one fails with `NegativeTolerance`.
-
-A piece *fits* if it and the drawn segment between its ends can be walked together from start to end, always within the tolerance of each other in x and in y. Either may wait, but neither skips a cell or goes back.
-- Every piece fits, and no vertex is *spare*: without it, the joined piece wouldn't fit. That excepts an open chain's ends, which are always vertices, and a loop's lone vertex.
-- If a whole open chain fits, its ends are its only vertices. Otherwise there may be more than the fewest possible. At tolerance 0, even a straight run needs more than its ends, unless it's exactly the segment between them.
-- At tolerance 0, a drawn polyline nearly always gets no more vertices than it was drawn with. That holds for at least 95 in 100 of those with 3 to 6 vertices at random in a square of 1,000 cells, open or closed, with or without diagonal steps. They needn't be the very same vertices, if others draw the same cells.
-- The vertices are the same set of cells whichever way the chain goes, and wherever a loop starts. A loop's first cell needn't be one.
-- At tolerance 2, the outline of a cleanly filled rectangle with sides of 20 or more has four vertices, each within 3 cells of a true one in x and in y. With edges that wander by up to half a cell, at least 99 in 100 still have four.
-
-Two million cells take up to about 3 seconds, and usually about 1, whether they're a circle, a segment, a spiral or a zigzag. A large tolerance takes no longer.
+A piece *fits* if it and the drawn segment between its ends can be walked together from start to end, always within the tolerance of each other in x and in y. Either may wait, or both may step, but neither skips a cell or goes back. A vertex is *spare* if the joined piece would fit without it, unless it's an open chain's end or a loop's lone vertex. In a fit, every piece fits, and no vertex is spare.
 
 ## What's proved
 Drawing:
-- A reversed segment has the same cells in reverse.
-- Clipping a segment or a circle gives exactly those of its cells that are in the rectangle, in the same order.
-- A polyline's cells are its sides' segments, joined as described above, and `size()`, `cell(index)` and `cells()` all agree with that. They make a valid chain, open or closed as it is.
-- Reversing a polyline gives the same cells in reverse, except that a closed one keeps its first. Clipping it gives exactly those that are in the rectangle, in the same order.
-- A segment joins its ends in the fewest allowed steps, and the true line touches each of its cells. Of the cells that are as many steps along, it takes the nearest to that line. A tie goes to the greater x or y, and to the greater x without diagonal steps.
-- With diagonal steps, a circle has exactly the midpoint circle's cells. Without them, it has exactly the cells that the true circle passes through. Either way, the true circle passes through each one.
-- A circle starts at its greatest x, sets off toward greater y, goes round once and repeats no cell. Each cell is a neighbor of the next, and the last of the first. With a radius of 0, it's just its center.
+- A segment joins its ends in the fewest allowed steps, and the true line touches each cell. Of the cells that are as many steps along, it takes the nearest to that line. A tie goes to the greater x or y, and to the greater x without diagonal steps.
+- A polyline's cells are its sides' segments, joined as described above, and they make a valid chain. Its `size()`, `cell(index)` and `cells()` agree.
+- A circle has exactly the midpoint circle's cells or, without diagonal steps, exactly those that the true circle passes through. Either way, the true circle passes through each. It starts as described, goes round once from neighbor to neighbor, and repeats no cell.
+- A dashed shape has exactly the cells that the pattern counts off, as described. They're some of the solid cells, in order, and all of them if the gap is 0.
+- Clipping any shape, solid or dashed, gives exactly its cells that are in the rectangle, in the same order.
+- Reversing a segment or a polyline, solid or dashed, gives the cells described above. If a polyline reads the same both ways, its dashed cells may keep their order instead.
+- Two open polylines, or two closed ones, with the same cells in the same order have the same dashes, unless their two ways round never differ, or not in their first 1,000 steps.
 
-Dashing:
-- `Dashes` fails exactly when the dash is less than 1 or the gap is negative.
-- A dashed segment, polyline or circle has exactly the cells that the pattern counts off, from the end and in the direction described above.
-- Those are some of the solid shape's cells, in its order, and all of them if the gap is 0.
-- Clipping gives exactly those of the dashed cells that are in the rectangle, in the same order.
-- Two open polylines, or two closed ones, with the same cells in the same order have the same dashes, whatever their vertices. That excepts those whose two ways never differ, or not in their first 1,000 steps.
-- Reversing a segment or a polyline doesn't move its dashes. Their cells come in reverse, except that a closed polyline keeps its first. If the solid polyline reads the same both ways, as when it goes out and back, they may keep their order instead.
-
-Recognizing:
-- `Chain.open` and `Chain.closed` accept exactly the lists in which each cell is a neighbor of the one before, so the same cell twice in a row is refused. A failure has the index of the first cell that isn't. A loop's closing step is looked at last.
-- A chain holds the cells that it was given, less the copy of a loop's first cell at its end. `chain.cell(index)` goes round a loop in both directions.
-- Every solid segment is recognized as one straight run, if the chain makes the same choice of `:four` or `:eight` as the segment.
-- A tracker takes a cell exactly when the chain stays straight.
-- A tracker's or a run's band holds all of its cells, and no narrower band does.
-- That band's slope is in lowest terms, and points the way that the chain goes: each cell is further along it than all of the earlier ones.
-- Each reported run is straight, and wouldn't be with the next cell at either end. Every such run is reported once, in order, and every straight stretch is inside one of them, for open and closed chains.
-- `tangents()` has an entry for each cell. Corners come in order of index, and none is at an open chain's first or last. No index comes twice, though a cell can if the chain passes it twice.
+Runs, tangents and corners:
+- A chain accepts exactly the lists in which each cell is a neighbor of the one before, and holds those cells. If a loop's first cell is given again at its end, that copy is dropped. `chain.cell(index)` goes round a loop in both directions.
+- Every solid segment is recognized as one run, if the chain makes the same choice of `:four` or `:eight`.
+- The runs are exactly the straight stretches that can't be extended at either end, each once and in order. Every straight stretch is inside one.
+- A tracker takes a cell exactly when its cells stay straight.
+- A run's or a tracker's band holds all of its cells, and no narrower band does. Its slope is in lowest terms, and points the way that the chain goes.
+- `tangents()` has an entry for each cell. Corners' indexes increase, and none is an open chain's first or last. A cell that's passed twice can be a corner twice.
 
 Fitting:
-- `fit` fails exactly when the tolerance is negative, and always finishes.
-- The indexes increase, and include an open chain's ends. Only an empty chain has none. The polyline's vertices are the cells at those indexes, and it's open or closed, and allows diagonal steps, as the chain does.
-- Every piece fits, and no vertex is spare. If a whole open chain fits, it has no vertex but its ends.
-- The polyline, drawn again, can be walked together with the whole chain within the tolerance. At 0 it has exactly the chain's cells, with a loop begun at its first vertex.
+- `fit` always finishes. Every piece fits, and no vertex is spare. If a whole open chain fits, its ends are its only vertices.
+- The indexes increase, and include an open chain's ends. Only an empty chain has none. The polyline has the cells at those indexes as its vertices, and is open or closed, and allows diagonal steps, as the chain does.
+- Drawn again, the polyline can be walked together with the whole chain within the tolerance. At 0 it has exactly the chain's cells, with a loop begun at its first vertex.
 
-Drawing, dashing, clipping, tracking, making a chain, and finding its runs, tangents, corners and a fit never panic, anywhere on the grid, unless memory runs out. That isn't proved of making a polyline, which a polyline's `reversed()` and a chain's `fit` also do. The next section says what's checked at run time.
+`Dashes`, `fit` and making a chain are proved to fail just as listed under Limits. Apart from the mistakes listed there, drawing, dashing, clipping, tracking, making a chain and finding its runs, tangents, corners or fit never panic, unless memory runs out. That isn't proved of making a polyline, which a polyline's `reversed()` and a chain's `fit` also do.
 
-The proofs take their definitions on trust, such as "straight", "in the rectangle", "fits", "in a dash" and the midpoint rule. Tests compare each of those five with a slow, plain version. No proof says which cells have a tangent or which way it points, which cells are corners or how far they turn, which of the valid fits is chosen, or how fast a call is.
-
-## What's checked at run time
-A coordinate has to be on the grid, and the index that's given to `cell(index)` has to be one that the shape or chain has. Either mistake panics. So does making a polyline of 2⁶³ cells or more, which takes over a billion vertices.
+The proofs take their definitions on trust. Tests compare "straight", "fits", "in a dash", "in the rectangle" and the midpoint rule with slow, plain versions.
 
 ## What's only tested
-- Tangents are estimates. A circle's are within 8° of the true ones at radius 10, 3° at 100 and 1° at 1000. They're reversed with the chain, don't depend on where a loop starts, and are missing at a lone cell and where the chain turns exactly back, even for only part of the way. At a needle-sharp tip, a tangent points across the tip, and may have the wrong sign.
-- Corners are estimates. Circles up to radius 200 have none, and a drawn regular polygon of radius 40, with 3, 4, 5, 6 or 8 sides, has one within a cell of each vertex.
-- That a corner between level and upright sides is exactly a right angle, on random strokes and loops.
-- NOTES.md's rules on which corner is reported: the sharper of two that are near, the outer cell of a step, one at each end of a level or upright bar two cells thick, and the limit of 135°.
-- What's promised above for traced outlines. The rectangles and tilted bars are tried at random, and the discs at every radius.
-- That a fit has the same vertices from any start and either way, on scribbles, circles and loops that repeat themselves.
-- That 95 in 100 drawn polylines get no more vertices at tolerance 0 than they had. They're tried at random, and fewer than 1 in 1,000 of a larger sample got more.
-- A rectangle's four vertices. Clean ones are tried at random. So are ragged ones, with edges that wave, jump between the extremes or differ at every cell, and fewer than 1 in 1,000 of those had any other number.
-- How long a fit takes, on the shapes named above, a tight coil and many laps of a tiny square. No bound is known for every possible chain.
-- That a polyline which traces a segment or a circle has the same dashes as that does.
-- How long dashing takes. On large shapes, whole or clipped, it's one to three times as long as drawing them solid, and less with long gaps. A polyline that comes back along its own cells takes up to about 50 microseconds more, to compare its two ways.
+No proof says which cells have a tangent or which way it points, which cells are corners or how far they turn, which valid fit is chosen, or how fast a call is. Tests cover the promises here, those under Limits for bars, circles and discs, and NOTES.md's rules on which corner is reported. The other figures for corners and speed come from measuring.
+
+- A circle's tangents are within 8° of the true ones at radius 10, 3° at 100 and 1° at 1000. Tangents are reversed with the chain, and don't depend on where a loop starts. They're missing at a lone cell, and where the chain turns exactly back, even for part of the way.
+- A drawn regular polygon of radius 40, with 3, 4, 5, 6 or 8 sides, has a corner within a cell of each vertex.
+- If a chain has just level and upright sides, of 6 steps or more, a corner between a level one and an upright one turns by exactly a right angle.
+- The outline of a cleanly filled rectangle, with sides of 20 cells or more, has exactly four corners, at any angle and position, from any start and either way. Each is within about 2 cells of its vertex, and turns the way that the chain goes, by 70° to 110°. An open piece has the corner too, given 14 cells on each side.
+- At tolerance 2, that outline is fitted with four vertices, each within 3 cells of a true one in x and in y. If the edges wander by up to half a cell, at least 99 in 100 still have four.
+- At tolerance 0, at least 95 in 100 drawn polylines get no more vertices than they had, though not always the same ones. That's a share of those with 3 to 6 vertices at random in a square of 1,000 cells, open or closed, with or without diagonal steps.
+- A fit's vertices are the same set of cells whichever way the chain goes, and wherever a loop starts. So a loop's first cell needn't be one.
+- A polyline that traces a segment or a circle has the same dashes as that does.
+
+## Limits
+### What fails or panics
+- `Circle` fails if the radius is negative, or a cell would be off the grid.
+- `Dashes` fails if the dash is less than 1, or the gap is negative. Neither has an upper limit.
+- Making a chain fails with the index of the first cell that isn't a neighbor of the one before. A cell isn't its own neighbor, and a loop's closing step is looked at last.
+- `fit` fails with `NegativeTolerance` if the tolerance is negative.
+- `Cell(x, y)` panics unless each coordinate is from −2³¹ to 2³¹ − 1, so check a number from outside with `Coordinate.of(n)`.
+- `cell(index)` panics if there's no such cell. Making a polyline of 2⁶³ cells or more panics too, but that takes over a billion vertices.
+
+### Dashes, tangents and fits
+- If a polyline's two ways round never differ, or not in their first 1,000 steps, its vertices decide which way the dashes go, as NOTES.md describes. Only then can a vertex that changes no solid cell change the dashes.
+- At a needle-sharp tip, the tangent points across the tip, and may have the wrong sign, as in the stroke through (1, 8), (0, 0) and (4, 23).
+- A fit may have more than the fewest possible vertices. At tolerance 0, even a straight run needs more than its ends, unless it's exactly the segment between them.
+
+### Corners
+- A corner needs about 6 straight cells on each side for a right angle, and 12 for half of one, so a very small square has none.
+- A gentle corner can be some way from its vertex: about 3 cells for a turn of 20°, and 12 for one of 5°.
+- A filled rectangle's corner is within 2 cells of its vertex in x and in y. Within about 4° of upright, that can rarely be 2.08, since a slight tilt either way can give the same cells.
+- A cleanly filled bar that's at least 10 cells thick and 20 long has two corners at each end, at any angle and position. A level or upright one has one at each end if it's two thick and at least 6 long, and two if it's four thick and at least 29 long.
+- Any other bar may lose some or all of its corners, however long it is. Short ones up to ten thick can have none, and so can tilted ones two to seven thick. With diagonal steps, a level or upright bar that's three thick has none, and nor do the outlines of |4x + 3y| ≤ 96, |4y − 3x| ≤ 5 and of |4x + 3y| ≤ 90, |4y − 3x| ≤ 15.
+- Only a drawn circle and the outline of the disc x² + y² ≤ r², for each whole radius up to 200, are promised no corners. Any other smooth shape may have some, including ellipses and discs whose center or radius isn't whole, and no size is known to be safe. The outline of (10x − 3)² + (10y − 2)² ≤ 522² has one at (−14, −50).
+- Nothing more is promised for traced outlines. A smaller shape may lose corners, and a ragged edge may lose or gain some.
+
+### Speed
+- `size()`, `cell(index)` and a tracker's `push` take constant time, except that a polyline's `cell` takes a binary search. Clipping takes a binary search, or one for each side of a polyline.
+- Dashing a large shape takes one to three times as long as drawing it solid, and less with long gaps, which aren't walked. A polyline that comes back along its own cells takes up to about 50 microseconds more.
+- Runs, tangents and corners take time in proportion to the total length of the runs. On a circle of two million cells, each takes one or two tenths of a second.
+- Fitting two million cells usually takes about a second, and up to about 3, however large the tolerance is. That's measured on circles, segments, spirals, zigzags, coils and laps of a tiny square. No bound is known for every chain.
