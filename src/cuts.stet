@@ -183,6 +183,8 @@ fn Cuts.recut(edit self, from: Size, middle: Size?, to: Size) {
 
   if middle is some(index) {
     @is_vertex[index] = true
+
+    // Every piece but the two new ones is as it was, so it still fits.
     proof recutting_keeps_the_fit(@chain, old @is_vertex, @is_vertex, @tolerance, from, index, to)
   } else {
     proof dropping_keeps_the_fit(@chain, old @is_vertex, @is_vertex, @tolerance, from, to)
